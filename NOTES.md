@@ -1,0 +1,16 @@
+# Notes
+
+## Open questions about the spec
+- **What should a contradiction do to an early answer?** The spec only says that the piece is refused. But then either the piece or the summary is wrong, and a route may rest on that summary. So the square is also marked as disputed, and proves nothing until its cells arrive and match. This can withdraw an answer.
+- **Is a diagonal step continuous?** We say no. A route only steps between cells that share an edge, since two shoals that touch at a corner leave no water between them.
+- **Is a gap in the survey a barrier?** We say yes. An unsurveyed cell can never be part of a route, so a barrier may be made of them. It means "no surveyed channel", and not "no channel".
+- **How wide is a channel?** The spec gives no beam, so one cell is enough. The required depth has to include any allowance for tide and clearance.
+- **Who may connect?** The spec doesn't say. A false depth could ground a ship, so launches and staff sign in with separate tokens.
+
+## Rules that must always hold
+1. A route is called open only if it's unbroken, and every cell on it is proven to be deep enough. An unsurveyed cell never is.
+2. A barrier is reported only if no route could get past it, whatever the rest of the upload holds.
+3. A piece that contradicts its summary is refused, and none of its depths are kept.
+4. Once an upload finishes, every depth is the launch's original whole number.
+5. A question is answered as soon as what has arrived settles it, and the pieces that could settle it are requested first.
+6. An upload that's cut off, by the link or by a crash, can always be finished, and loses nothing that the server had confirmed.

@@ -1,5 +1,7 @@
 // Why a request was rejected. The client gets "ERR" and the case's name.
 pub type Rejection =
   | bad     // The line is malformed, or a number is out of range.
+  | denied  // The token isn't one for that role.
+  | busy    // The server can't do it now, so try again later.
   | exists  // A different grid already has that name.
   | full    // There's no room for another survey.

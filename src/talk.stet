@@ -3,6 +3,7 @@ import error
 import net
 import server/listener
 import server/rules
+import ./access { Credentials }
 import ./protocol
 import ./rejection { Rejection }
 import ./state { database }
@@ -12,8 +13,8 @@ const max_command_size = 256
 pub const options: listener.Options = listener.Options { idle_timeout: 5m, shutdown_timeout: 4s }
 
 // A failure that gets this far is reported to the client, and ends the connection.
-pub fn handle_connection(edit connection: listener.Connection) {
-  converse(edit connection) catch e {
+pub fn handle_connection(edit connection: listener.Connection, credentials: Credentials) {
+  converse(edit connection, credentials) catch e {
     match e {
       Rejection(reason) => connection.send("ERR {reason.name}\n")
       error.Error(failure) => {
@@ -25,7 +26,13 @@ pub fn handle_connection(edit connection: listener.Connection) {
   }
 }
 
-fn converse(edit connection: listener.Connection) {
+fn converse(edit connection: listener.Connection, credentials: Credentials) {
+  connection.mark_idle()
+  greeting = connection.read_line(max_command_size).utf8_lossy()
+  role = credentials.sign_in(connection.socket, greeting)
+  connection.send("OK\n")
+  if role is not :launch { return }
+
   connection.mark_idle()
   line = connection.read_line(max_command_size).utf8_lossy()
   header = protocol.parse_header(line) else fail Rejection.bad

@@ -1,9 +1,85 @@
-// The geometry of a survey's grid.
+// The geometry of a survey's grid. Cell 0,0 is at the top left.
 
 pub const max_side = 2048
+pub const large_side = 64  // The side of the squares that a launch summarizes first.
 
 pub type Side = Int where 1 <= it <= max_side
+pub type Offset = Int where 0 <= it < max_side
 
+pub data Cell { x: Int, y: Int }
 pub data Grid { width: Side, height: Side }
 
+// At the grid's right and bottom edges a square is cut short, so its sides may differ.
+pub data Square { x: Offset, y: Offset, width: Side, height: Side }
+  where x + width <= max_side and y + height <= max_side
+
 pub fn Grid.area(self) -> Size { @width * @height }
+
+pub fn Grid.has(self, cell: Cell) -> Bool { 0 <= cell.x < @width and 0 <= cell.y < @height }
+
+// Returns the large squares, row by row.
+pub fn Grid.large_squares(self) -> List<Square> {
+  var squares = List<Square>()
+  for y in 0..@height by large_side {
+    for x in 0..@width by large_side {
+      width = min(large_side, @width - x)
+      height = min(large_side, @height - y)
+      squares.push(Square { x, y, width, height })
+    }
+  }
+
+  squares
+}
+
+pub fn Square.area(self) -> Size { @width * @height }
+
+pub fn Square.has(self, cell: Cell) -> Bool {
+  @x <= cell.x < @x + @width and @y <= cell.y < @y + @height
+}
+
+// A square's cells are listed row by row.
+pub fn Square.index_of(self, cell: Cell) -> Size {
+  require @has(cell)
+  claim result < @area()
+
+  (cell.y - @y) * @width + (cell.x - @x)
+}
+
+// Returns the quarters, row by row. The left and top ones get the odd column and row, so a square
+// that's one cell wide or high has fewer than four.
+pub fn Square.quarters(self) -> List<Square> {
+  // Each of the square's cells is in exactly one quarter, and no other cell is in any.
+  claim every cell: Cell {
+    result.count(quarter => quarter.has(cell)) == if @has(cell) { 1 } else { 0 }
+  }
+
+  left = (@width + 1) / 2
+  top = (@height + 1) / 2
+  right = @width - left
+  bottom = @height - top
+
+  var quarters: List<Square> = [Square { x: @x, y: @y, width: left, height: top }]
+  if right > 0 {
+    quarters.push(Square { x: @x + left, y: @y, width: right, height: top })
+  }
+
+  if bottom > 0 {
+    quarters.push(Square { x: @x, y: @y + top, width: left, height: bottom })
+  }
+
+  if right > 0 and bottom > 0 {
+    quarters.push(Square { x: @x + left, y: @y + top, width: right, height: bottom })
+  }
+
+  quarters
+}
+
+expect Square { x: 64, y: 0, width: 5, height: 1 }.quarters()
+  == [Square { x: 64, y: 0, width: 3, height: 1 }, Square { x: 67, y: 0, width: 2, height: 1 }]
+
+test "each cell of a grid is in exactly one large square" (grid: Grid, x: Offset, y: Offset) {
+  cell = Cell { x, y }
+  squares = grid.large_squares()
+  expect squares.count(square => square.has(cell)) == if grid.has(cell) { 1 } else { 0 }
+  expect squares.sum(square => square.area()) == grid.area()
+}

@@ -1,0 +1,110 @@
+// What a launch says about a square before it sends the cells, and what follows from that.
+import splitmix
+import ./grid { Cell, Square }
+
+// A larger number is deeper. Ground that dries has a negative depth.
+pub type Depth = i32
+
+pub type Sounding = unsurveyed | depth(Depth)
+
+pub data Span { shallowest: Depth, deepest: Depth } where shallowest <= deepest
+
+pub data Summary {
+  span: Span?,     // of the surveyed cells, if there are any
+  has_gaps: Bool,  // whether any cell is unsurveyed
+  checksum: u64,   // the wrapping sum of its cells' checksums, and so also of its quarters'
+}
+
+// What's known about water, for a vessel that requires a certain depth.
+pub type Verdict = deep | undecided | blocked
+
+const of_no_cells: Summary = Summary { span: none, has_gaps: false, checksum: 0 }
+
+pub fn Sounding.is_deep(self, required: Depth) -> Bool {
+  self is :depth(depth) and depth >= required
+}
+
+// Returns whether a square with this summary could hold the sounding.
+pub spec fn Summary.allows(self, sounding: Sounding) -> Bool {
+  match sounding {
+    :unsurveyed => @has_gaps
+    :depth(depth) => @span is some(span) and span.shallowest <= depth <= span.deepest
+  }
+}
+
+pub fn Summary.verdict(self, required: Depth) -> Verdict {
+  claim every sounding: Sounding {
+    if @allows(sounding) {
+      result != if sounding.is_deep(required) { Verdict.blocked } else { Verdict.deep }
+    }
+  }
+
+  span = @span else return :blocked
+  if span.deepest < required { return :blocked }
+  if span.shallowest >= required and not @has_gaps { :deep } else { :undecided }
+}
+
+// Returns the sounding that all of the cells have, if the summary allows only one.
+pub fn Summary.only_sounding(self) -> Sounding? {
+  span = @span else return :unsurveyed
+  if span.shallowest == span.deepest and not @has_gaps { :depth(span.deepest) } else { none }
+}
+
+// Summarizes a square's cells, which are listed row by row.
+pub fn of_cells(square: Square, cells: [Sounding]) -> Summary {
+  claim every sounding in cells { result.allows(sounding) }
+
+  var summary = of_no_cells
+  for i, sounding in cells {
+    invariant every earlier in cells[..i] { summary.allows(earlier) }
+
+    cell = Cell { x: square.x + i % square.width, y: square.y + i / square.width }
+    summary = merge(summary, of_cell(cell, sounding))
+  }
+
+  summary
+}
+
+// Summarizes a square from the summaries of its parts.
+pub fn of_parts(parts: [Summary]) -> Summary {
+  claim every part in parts { result.includes(part) }
+
+  var summary = of_no_cells
+  for i, part in parts {
+    invariant every earlier in parts[..i] { summary.includes(earlier) }
+
+    summary = merge(summary, part)
+  }
+
+  summary
+}
+
+pub spec fn Summary.includes(self, part: Summary) -> Bool {
+  every sounding: Sounding {
+    if part.allows(sounding) { @allows(sounding) }
+  }
+}
+
+fn of_cell(cell: Cell, sounding: Sounding) -> Summary {
+  :depth(depth) = sounding else return Summary { span: none, has_gaps: true, checksum: 0 }
+
+  // No two keys mix to the same number, so one wrong depth always changes a square's checksum.
+  key = (u64(cell.x) << 48) | (u64(cell.y) << 32) | u64(u32.wrap(depth))
+  Summary {
+    span: Span { shallowest: depth, deepest: depth },
+    has_gaps: false,
+    checksum: splitmix.mix(key +% splitmix.increment),
+  }
+}
+
+fn merge(a: Summary, b: Summary) -> Summary {
+  span: Span? = match (a.span, b.span) {
+    (some(first), some(second)) => Span {
+      shallowest: min(first.shallowest, second.shallowest),
+      deepest: max(first.deepest, second.deepest),
+    }
+    else => a.span else b.span
+  }
+
+  Summary { span, has_gaps: a.has_gaps or b.has_gaps, checksum: a.checksum +% b.checksum }
+}

@@ -1,0 +1,92 @@
+// What the server knows about one square, and the only ways for that to grow. A survey's patches
+// cover its grid without overlapping.
+import server/store
+import ./grid { Grid, Square }
+import ./summary as summaries { Sounding, Summary }
+
+// A piece doesn't agree with what the launch said earlier.
+pub data Contradiction {}
+
+pub type Detail =
+  | summarized
+  | disputed  // A piece contradicted the summary, so either of them may be wrong.
+  | filled(Frozen<List<Sounding>>)
+
+pub type Patch {
+  pub readonly square: Square,
+  pub readonly summary: Summary,
+  pub readonly detail: Detail,
+} where detail is not :filled(_) or (detail is :filled(cells) and cells.size == square.area())
+
+pub Patch is store.Row
+
+// A square whose cells are all the same is filled in at once, so they never have to be sent.
+pub fn Patch.new(square: Square, summary: Summary) -> Patch fails Contradiction {
+  claim if succeeds { result.square == square and result.summary == summary }
+
+  patch = Patch { square, summary, detail: :summarized }
+  sounding = summary.only_sounding() else return patch
+  patch.filled_with(List.filled(square.area(), sounding))
+}
+
+pub fn Patch.is_filled(self) -> Bool { @detail is :filled(_) }
+
+// Returns a patch for each of a grid's large squares.
+pub fn of_overview(grid: Grid, checksum: u64, parts: [Summary]) -> List<Patch> fails Contradiction {
+  if summaries.of_parts(parts).checksum != checksum { fail Contradiction {} }
+  pair_up(grid.large_squares(), parts)
+}
+
+// Returns the patches that replace this one, given the summaries of its quarters.
+pub fn Patch.split(self, parts: [Summary]) -> List<Patch> fails Contradiction {
+  claim if succeeds { summaries.of_parts(parts) == @summary }
+  claim if succeeds {
+    result.map(quarter => quarter.square) == @square.quarters()
+      and result.map(quarter => quarter.summary) == parts
+  }
+
+  // No quarter is shallower or deeper than the launch first said, or has a gap that it left out.
+  claim if succeeds {
+    every quarter in result { @summary.includes(quarter.summary) }
+  }
+
+  if summaries.of_parts(parts) != @summary { fail Contradiction {} }
+  pair_up(@square.quarters(), parts)
+}
+
+// Returns the patch that replaces this one, given its cells.
+pub fn Patch.filled_with(self, take cells: List<Sounding>) -> Patch fails Contradiction {
+  claim succeeds
+    == (cells.size == @square.area() and summaries.of_cells(@square, cells) == @summary)
+  claim if succeeds { result.square == @square and result.summary == @summary }
+  claim if succeeds { result.detail is :filled(kept) and kept.value == cells }
+
+  // No cell is shallower or deeper than the launch first said, or is a gap that it left out.
+  claim if succeeds {
+    every sounding in cells { @summary.allows(sounding) }
+  }
+
+  if cells.size != @square.area() or summaries.of_cells(@square, cells) != @summary {
+    fail Contradiction {}
+  }
+
+  Patch { ..self, detail: :filled(Frozen.of(cells)) }
+}
+
+pub fn Patch.disputed(self) -> Patch { Patch { ..self, detail: :disputed } }
+
+fn pair_up(squares: [Square], parts: [Summary]) -> List<Patch> fails Contradiction {
+  claim if succeeds { result.map(patch => patch.square) == squares }
+  claim if succeeds { result.map(patch => patch.summary) == parts }
+
+  if parts.size != squares.size { fail Contradiction {} }
+  var patches = List<Patch>()
+  for i, square in squares {
+    invariant patches.map(patch => patch.square) == squares[..i]
+    invariant patches.map(patch => patch.summary) == parts[..i]
+
+    patches.push(Patch(square, parts[i]))
+  }
+
+  patches
+}

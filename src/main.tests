@@ -1,5 +1,6 @@
 // These tests run the real main on a simulated network, disk and clock.
 import server/scenarios { power_loss, start, write_bytes }
+import ./launch/seabed { Seabed }
 
 with scenarios
 
@@ -68,5 +69,83 @@ test "there's room for 32 surveys" {
     }
 
     expect announce("late", "UPLOAD late 1 1 00000000000000ff") == "ERR full"
+  })
+}
+
+// ## Uploads
+
+// Three large squares in a row, which get shallower toward the right.
+fn slope() -> Seabed { Seabed.filled_by(192, 64, (x, y) => i32(400 - x - y % 2)) }
+
+fn Seabed.with_depth(self, x: Size, y: Size, depth: i32?) -> Seabed {
+  var changed = copy self
+  changed.depths[y * @width + x] = depth
+  changed
+}
+
+// Answers one round's requests, and returns what the server says next.
+fn play_round(connection: Str, seabed: Seabed, need: Str) -> Text {
+  send(connection, seabed.reply(need) else panic("not a request: {need}"))
+}
+
+// Answers requests until they stop, and returns the server's last words.
+fn finish(connection: Str, seabed: Seabed, need: Str) -> Text {
+  var said = copy need
+  while said.starts_with("NEED ") { said = play_round(connection, seabed, said) }
+
+  said
+}
+
+// Announces the survey "bar" and sends its overview. Returns the next request.
+fn begin(connection: Str, seabed: Seabed) -> Text {
+  play_round(connection, seabed, announce(connection, seabed.header("bar")))
+}
+
+test "with no question to settle, the shallowest squares come first" {
+  with_server(() => {
+    var said = begin("launch", slope())
+    for x in [128, 64, 0] {
+      expect said == "NEED cells:{x},0,64,64"
+      said = play_round("launch", slope(), said)
+    }
+
+    expect said == "DONE"
+    expect announce("again", slope().header("bar")) == "DONE"
+  })
+}
+
+test "flat and unsurveyed squares are never requested" {
+  with_server(() => {
+    expect begin("launch", Seabed.filled_by(100, 9, (x, _) => if x < 64 { 7 } else { none }))
+      == "DONE"
+  })
+}
+
+test "a piece that contradicts its summary is refused, and requested again after a reconnection" {
+  with_server(() => {
+    wrong = slope().with_depth(130, 5, each<i32?>(3, 900, 250, none))
+    expect play_round("launch", wrong, begin("launch", slope()))
+      == "REFUSED 128,0,64,64\nNEED cells:64,0,64,64"
+    expect finish("launch", slope(), "NEED cells:64,0,64,64") == "ERR disputed"
+
+    expect announce("again", slope().header("bar")) == "NEED cells:128,0,64,64"
+    expect finish("again", slope(), "NEED cells:128,0,64,64") == "DONE"
+  })
+}
+
+test "an overview of some other grid is rejected" {
+  with_server(() => {
+    need = announce("launch", slope().header("bar"))
+    expect play_round("launch", slope().with_depth(1, 1, 397), need) == "ERR contradiction"
+    expect announce("again", slope().header("bar")) == "NEED overview"
+  })
+}
+
+test "a malformed piece ends the connection, and changes nothing" {
+  with_server(() => {
+    seabed = Seabed.parse("4 5 6")
+    expect begin("launch", seabed) == "NEED cells:0,0,3,1"
+    expect send("launch", each("4 5", "4 5 6 7", "4 5.0 6", "4 5 4294967302", "")) == "ERR bad"
+    expect finish("again", seabed, announce("again", seabed.header("bar"))) == "DONE"
   })
 }

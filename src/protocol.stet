@@ -1,6 +1,7 @@
 // Turns lines into values, and values into lines. A parser returns none for a malformed line.
-import ./grid { Grid, Side }
-import ./state { Header, Name }
+import ./grid { Grid, Side, Square }
+import ./state { Header, Name, Piece, Request }
+import ./summary { Depth, Sounding, Span, Summary }
 
 pub fn parse_header(line: Str) -> Header? {
   ["UPLOAD", name, width, height, checksum] = line.words().list() else return none
@@ -17,4 +18,54 @@ fn parse_checksum(word: Str) -> u64? {
   for byte in word.bytes { checksum = (checksum << 4) | u64(try byte.to_digit(16)) }
 
   checksum
+}
+
+// Parses the launch's reply to a request, which has a word for each square or cell.
+pub fn parse_piece(grid: Grid, request: Request, line: Str) -> Piece? {
+  match request {
+    :overview => :overview(try parse_words(line, grid.large_squares().size, parse_summary))
+    :quarters(square) =>
+      :quarters(square, try parse_words(line, square.quarters().size, parse_summary))
+    :cells(square) => :cells(square, try parse_words(line, square.area(), parse_sounding))
+  }
+}
+
+fn parse_words<T: Owned>(line: Str, count: Size, parse: fn(Str) -> T?) -> List<T>? {
+  var items = List<T>()
+  for word in line.words() { items.push(try parse(word)) }
+
+  if items.size == count { items } else { none }
+}
+
+// Reads "12..40/CHECKSUM", "12..40?/CHECKSUM" if there are gaps, or "?/CHECKSUM" if that's all.
+fn parse_summary(word: Str) -> Summary? {
+  (depths, rest) = word.cut('/')
+  checksum = try parse_checksum(try rest)
+  if depths == "?" { return Summary { span: none, has_gaps: true, checksum } }
+
+  (first, second) = depths.trim_suffix("?").cut_text("..")
+  shallowest = try parse_depth(first)
+  deepest = try parse_depth(try second)
+  if shallowest > deepest { return none }
+  Summary { span: Span { shallowest, deepest }, has_gaps: depths.ends_with("?"), checksum }
+}
+
+fn parse_sounding(word: Str) -> Sounding? {
+  if word == "?" { :unsurveyed } else { :depth(try parse_depth(word)) }
+}
+
+fn parse_depth(word: Str) -> Depth? { Depth.of(try word.to_int()) }
+
+pub fn need_line(requests: [Request]) -> Text {
+  words = requests.map(request => match request {
+    :overview => "overview"
+    :quarters(square) => "quarters:{square_word(square)}"
+    :cells(square) => "cells:{square_word(square)}"
+  })
+
+  "NEED {words.join(" ")}"
+}
+
+pub fn square_word(square: Square) -> Text {
+  "{square.x},{square.y},{square.width},{square.height}"
 }

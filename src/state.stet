@@ -1,8 +1,10 @@
 // The stored surveys, and the changes that can be made to them. Nothing here waits.
 import server/saved_state
 import server/store
-import ./grid { Grid }
+import ./grid { Grid, Square }
+import ./patch as patches { Contradiction, Patch }
 import ./rejection { Rejection }
+import ./summary { Depth, Sounding, Summary }
 
 const max_surveys = 32
 
@@ -13,20 +15,68 @@ fn is_name_byte(byte: u8) -> Bool { byte is 'a'..='z' | '0'..='9' | '-' }
 // What a launch says about its grid before it sends any of it.
 pub data Header { name: Name, grid: Grid, checksum: u64 }
 
-pub data Survey { grid: Grid, checksum: u64 }
+pub type Request = overview | quarters(Square) | cells(Square)
 
-pub type State { surveys: store.Table<Name, Survey> = store.Table(max_rows: max_surveys) }
+pub type Piece =
+  | overview(List<Summary>)
+  | quarters(Square, List<Summary>)
+  | cells(Square, List<Sounding>)
+
+pub data Survey {
+  grid: Grid,
+  checksum: u64,
+  filled_cells: Size = 0,
+  pieces: Size = 0,    // how many were accepted, the first being the overview
+  disputes: Size = 0,  // how many squares have ever been disputed
+}
+
+// The survey's name, and the y and x of the patch's top left cell.
+type PatchKey = (Name, Int, Int)
+
+// The patches whose cells have yet to arrive, by their shallowest depth.
+pub data PatchIndexes { unfilled: store.Index<(Name, Depth)> }
+
+pub PatchIndexes is store.Indexes<PatchKey, Patch> {
+  fn add_keys(edit self, key: PatchKey, patch: Patch) {
+    if not patch.is_filled() and patch.summary.span is some(span) {
+      @unfilled.add((key.0, span.shallowest))
+    }
+  }
+}
+
+pub type State {
+  pub readonly surveys: store.Table<Name, Survey> = store.Table(max_rows: max_surveys),
+  pub readonly patches: store.Table<PatchKey, Patch, store.InMemory, PatchIndexes> = store.Table(),
+}
 
 pub State is store.Tables
 
 pub const database = saved_state.Database<State>.new()
 
 pub State is saved_state.Stored {
-  fn rules(_before: State, _after: State, edit _tx: saved_state.Tx) {}
+  // This runs after every change, and nothing is saved if a rule is broken.
+  fn rules(before: State, after: State, edit tx: saved_state.Tx) {
+    depths_are_fixed = after.patches.all_changes(
+      before.patches,
+      (key, earlier, _) => earlier?.is_filled() != true or not after.surveys.has(key.0),
+    )
+    tx.guard_rule("a depth that has arrived never changes", depths_are_fixed)
+  }
 }
+
+pub fn Survey.is_complete(self) -> Bool { @filled_cells == @grid.area() }
 
 fn Survey.has_header(self, header: Header) -> Bool {
   @grid == header.grid and @checksum == header.checksum
+}
+
+pub fn State.survey(self, name: Name) -> Survey { @surveys.get(name) else fail Rejection.missing }
+
+// Fails if the name now belongs to some other grid.
+pub fn State.survey_of(self, header: Header) -> Survey {
+  survey = @survey(header.name)
+  if not survey.has_header(header) { fail Rejection.missing }
+  survey
 }
 
 // Starts a survey, unless the launch is resuming one.
@@ -38,4 +88,63 @@ pub fn State.announce(edit self, header: Header) {
 
   if @surveys.size() >= max_surveys { fail Rejection.full }
   @surveys.insert(header.name, Survey { grid: header.grid, checksum: header.checksum })
+}
+
+// Returns the piece's square if it's refused. That isn't a failure, since the dispute is saved.
+//
+// A launch that reconnects may briefly have two connections, which both get the same requests. So
+// a piece that's no longer needed is ignored.
+pub fn State.receive(edit self, header: Header, piece: Piece) -> Square? {
+  survey = @survey_of(header)
+  match piece {
+    :overview(parts) => {
+      large = patches.of_overview(survey.grid, survey.checksum, parts) catch _ {
+        fail Rejection.contradiction
+      }
+
+      if survey.pieces == 0 { @accept(header.name, large) }
+    }
+    :quarters(square, parts) => {
+      patch = try @patch(header.name, square)
+      quarters = patch.split(parts) catch _ { return @refuse(header.name, patch) }
+
+      // Only its cells can clear a disputed square, since its quarters could repeat the mistake.
+      if patch.detail is :summarized { @accept(header.name, quarters) }
+    }
+    :cells(square, cells) => {
+      patch = try @patch(header.name, square)
+      filled = patch.filled_with(cells) catch _ { return @refuse(header.name, patch) }
+      if not patch.is_filled() { @accept(header.name, [filled]) }
+    }
+  }
+
+  none
+}
+
+fn key_of(name: Name, square: Square) -> PatchKey { (name, square.y, square.x) }
+
+// Returns none if the square has been split.
+fn State.patch(self, name: Name, square: Square) -> Patch? {
+  patch = try @patches.get(key_of(name, square))
+  if patch.square == square { patch } else { none }
+}
+
+// A square has the same key as its first quarter, so this replaces the patch that was refined.
+fn State.accept(edit self, name: Name, finer: [Patch]) {
+  edit survey = @surveys.get_to_edit(name) else panic("the caller found the survey")
+  survey.pieces += 1
+  for patch in finer {
+    if patch.is_filled() { survey.filled_cells += patch.square.area() }
+    @patches.put(key_of(name, patch.square), patch)
+  }
+}
+
+fn State.refuse(edit self, name: Name, patch: Patch) -> Square {
+  if patch.detail is :summarized {
+    edit survey = @surveys.get_to_edit(name) else panic("the caller found the survey")
+    survey.disputes += 1
+    @patches.put(key_of(name, patch.square), patch.disputed())
+  }
+
+  patch.square
 }

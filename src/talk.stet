@@ -2,15 +2,18 @@
 import error
 import net
 import server/listener
-import server/rules
 import ./access { Credentials }
 import ./protocol
 import ./rejection { Rejection }
-import ./state { database }
+import ./upload
 
 const max_command_size = 256
 
-pub const options: listener.Options = listener.Options { idle_timeout: 5m, shutdown_timeout: 4s }
+pub const options: listener.Options = listener.Options {
+  idle_timeout: 5m,
+  shutdown_timeout: 4s,
+  memory_per_connection: 256 << 10,
+}
 
 // A failure that gets this far is reported to the client, and ends the connection.
 pub fn handle_connection(edit connection: listener.Connection, credentials: Credentials) {
@@ -35,9 +38,7 @@ fn converse(edit connection: listener.Connection, credentials: Credentials) {
 
   connection.mark_idle()
   line = connection.read_line(max_command_size).utf8_lossy()
-  header = protocol.parse_header(line) else fail Rejection.bad
-  database.change(rules.no_caller(), (state, _) => state.announce(header))
-  connection.send("NEED overview\n")
+  upload.pull(edit connection, protocol.parse_header(line) else fail Rejection.bad)
 }
 
 pub fn send_goodbye(socket: net.Conn, reason: listener.EndReason) {

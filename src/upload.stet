@@ -1,0 +1,42 @@
+// Pulls a survey from a launch, in rounds. Each NEED line confirms that all of the earlier pieces
+// are on disk, apart from any that were refused.
+import server/listener
+import server/rules
+import ./grid { Square }
+import ./planner
+import ./protocol
+import ./rejection { Rejection }
+import ./state { database, Header, Request }
+
+// A large square's cells take up to 48 KB, and an overview up to 42 KB.
+const max_piece_size = 64 << 10
+
+pub fn pull(edit connection: listener.Connection, header: Header) {
+  database.change(rules.no_caller(), (state, _) => state.announce(header))
+
+  // Asking this launch for these again would only get the same piece.
+  var refused = Set<Square>()
+  loop {
+    requests = planner.next_round(database.state(), header, refused)
+    if requests.is_empty() { break }
+
+    connection.send("{protocol.need_line(requests)}\n")
+    for request in requests {
+      if receive(edit connection, header, request) is some(square) {
+        refused.add(square)
+        connection.send("REFUSED {protocol.square_word(square)}\n")
+      }
+    }
+  }
+
+  if not database.state().survey_of(header).is_complete() { fail Rejection.disputed }
+  connection.send("DONE\n")
+}
+
+// Reads a piece and saves it. Returns its square if it was refused.
+fn receive(edit connection: listener.Connection, header: Header, request: Request) -> Square? {
+  connection.mark_idle()  // The launch can resume, so a shutdown needn't wait for a slow piece.
+  line = connection.read_line(max_piece_size).utf8_lossy()
+  piece = protocol.parse_piece(header.grid, request, line) else fail Rejection.bad
+  database.change(rules.no_caller(), (state, _) => state.receive(header, piece))
+}

@@ -149,3 +149,50 @@ test "a malformed piece ends the connection, and changes nothing" {
     expect finish("again", seabed, announce("again", seabed.header("bar"))) == "DONE"
   })
 }
+
+// ## Finished surveys
+
+fn sign_in_staff(connection: Str) { expect send(connection, "STAFF {staff_token}") == "OK" }
+
+fn expect_grid(connection: Str, seabed: Seabed) {
+  expect send(connection, "GRID bar") == "GRID {seabed.width} {seabed.height}\n{seabed.text()}"
+}
+
+test "staff get back exactly the launch's grid, and only once it has all arrived" {
+  with_server(() => {
+    odd_ones: List<i32?> = [i32.min_value(), i32.max_value(), none, 0, -1]
+    seabed = Seabed.filled_by(67, 65, (x, y) => if x == y { odd_ones[x % 5] } else { i32(x * y) })
+    sign_in_staff("ann")
+    expect send("ann", "GRID bar") == "ERR missing"
+
+    need = play_round("launch", seabed, begin("launch", seabed))
+    expect send("ann", "GRID bar") == "ERR incomplete"
+    expect send("ann", "SURVEYS") == "SURVEYS 1\nbar 67 65 4096"
+
+    expect finish("launch", seabed, need) == "DONE"
+    expect_grid("ann", seabed)
+  })
+}
+
+test "a launch can't add to a survey that was dropped, or to a new one with its name" {
+  with_server(() => {
+    need = begin("old", slope())
+    sign_in_staff("ann")
+    expect send("ann", "DROP bar") == "OK"
+    expect send("ann", "DROP bar") == "ERR missing"
+
+    revised = slope().with_depth(130, 5, 3)
+    revised_need = begin("new", revised)
+    expect play_round("old", slope(), need) == "ERR missing"
+    expect finish("new", revised, revised_need) == "DONE"
+    expect_grid("ann", revised)
+  })
+}
+
+test "a launch can't use staff's commands, nor staff a launch's" {
+  with_server(() => {
+    expect announce("launch", "SURVEYS") == "ERR bad"
+    sign_in_staff("ann")
+    expect send("ann", slope().header("bar")) == "ERR bad"
+  })
+}

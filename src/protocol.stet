@@ -3,6 +3,10 @@ import ./grid { Grid, Side, Square }
 import ./state { Header, Name, Piece, Request }
 import ./summary { Depth, Sounding, Span, Summary }
 
+pub const max_command_size = 256
+
+// ## Launches
+
 pub fn parse_header(line: Str) -> Header? {
   ["UPLOAD", name, width, height, checksum] = line.words().list() else return none
   Header {
@@ -68,4 +72,21 @@ pub fn need_line(requests: [Request]) -> Text {
 
 pub fn square_word(square: Square) -> Text {
   "{square.x},{square.y},{square.width},{square.height}"
+}
+
+// ## Staff
+
+pub type Command = surveys | grid(Name) | drop(Name)
+
+pub fn parse_command(line: Str) -> Command? {
+  match line.words().list() {
+    ["SURVEYS"] => :surveys
+    ["GRID", name] => :grid(try Name.of(name))
+    ["DROP", name] => :drop(try Name.of(name))
+    else => none
+  }
+}
+
+pub fn row_line(soundings: [Sounding]) -> Text {
+  soundings.map(sounding => if sounding is :depth(depth) { "{depth}" } else { "?" }).join(" ")
 }

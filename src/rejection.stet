@@ -8,3 +8,4 @@ pub type Rejection =
   | missing        // There's no such survey.
   | contradiction  // The overview doesn't agree with itself, or with the grid's checksum.
   | disputed       // The upload can't finish, because some of its pieces were refused.
+  | incomplete     // The survey hasn't all arrived yet.

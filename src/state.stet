@@ -79,6 +79,19 @@ pub fn State.survey_of(self, header: Header) -> Survey {
   survey
 }
 
+// Returns a survey and its patches, in order of their top rows. The cells are shared, not copied.
+pub fn State.snapshot(self, name: Name) -> (Survey, List<Patch>) {
+  (@survey(name), @patches.all().under(name).values())
+}
+
+pub fn State.drop(edit self, name: Name) {
+  if not @surveys.has(name) { fail Rejection.missing }
+  @surveys.remove(name)
+  _ = @patches.remove_range(:under(name))
+}
+
+// ## Uploads
+
 // Starts a survey, unless the launch is resuming one.
 pub fn State.announce(edit self, header: Header) {
   if @surveys.get(header.name) is some(survey) {

@@ -5,9 +5,8 @@ import server/listener
 import ./access { Credentials }
 import ./protocol
 import ./rejection { Rejection }
+import ./staff
 import ./upload
-
-const max_command_size = 256
 
 pub const options: listener.Options = listener.Options {
   idle_timeout: 5m,
@@ -31,13 +30,13 @@ pub fn handle_connection(edit connection: listener.Connection, credentials: Cred
 
 fn converse(edit connection: listener.Connection, credentials: Credentials) {
   connection.mark_idle()
-  greeting = connection.read_line(max_command_size).utf8_lossy()
+  greeting = connection.read_line(protocol.max_command_size).utf8_lossy()
   role = credentials.sign_in(connection.socket, greeting)
   connection.send("OK\n")
-  if role is not :launch { return }
+  if role is :staff { return staff.serve(edit connection) }
 
   connection.mark_idle()
-  line = connection.read_line(max_command_size).utf8_lossy()
+  line = connection.read_line(protocol.max_command_size).utf8_lossy()
   upload.pull(edit connection, protocol.parse_header(line) else fail Rejection.bad)
 }
 

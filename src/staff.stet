@@ -1,0 +1,44 @@
+// Serves a member of the harbor's staff, one command at a time.
+import server/listener
+import server/rules
+import ./export
+import ./protocol { Command }
+import ./rejection { Rejection }
+import ./state { database, Name }
+
+pub fn serve(edit connection: listener.Connection) {
+  loop {
+    connection.mark_idle()
+    line = connection.read_line(protocol.max_command_size).utf8_lossy()
+    command = protocol.parse_command(line) else fail Rejection.bad
+    run(edit connection, command) catch Rejection(reason) { connection.send("ERR {reason.name}\n") }
+  }
+}
+
+fn run(edit connection: listener.Connection, command: Command) {
+  match command {
+    :surveys => list_surveys(edit connection)
+    :grid(name) => send_grid(edit connection, name)
+    :drop(name) => {
+      database.change(rules.no_caller(), (state, _) => state.drop(name))
+      connection.send("OK\n")
+    }
+  }
+}
+
+fn list_surveys(edit connection: listener.Connection) {
+  surveys = database.state().surveys.all().to_list()
+  connection.send("SURVEYS {surveys.size}\n")
+  for (name, survey) in surveys {
+    connection.send("{name} {survey.grid.width} {survey.grid.height} {survey.filled_cells}\n")
+  }
+}
+
+fn send_grid(edit connection: listener.Connection, name: Name) {
+  (survey, patches) = database.state().snapshot(name)
+  if not survey.is_complete() { fail Rejection.incomplete }
+  connection.send("GRID {survey.grid.width} {survey.grid.height}\n")
+  for y in 0..survey.grid.height {
+    connection.send("{protocol.row_line(export.row(survey.grid, patches, y))}\n")
+  }
+}

@@ -1,8 +1,8 @@
 // What the server knows about one square, and the only ways for that to grow. A survey's patches
 // cover its grid without overlapping.
 import server/store
-import ./grid { Grid, Square }
-import ./summary as summaries { Sounding, Summary }
+import ./grid { Cell, Grid, Square }
+import ./summary as summaries { Depth, Sounding, Summary, Verdict }
 
 // A piece doesn't agree with what the launch said earlier.
 pub data Contradiction {}
@@ -30,6 +30,31 @@ pub fn Patch.new(square: Square, summary: Summary) -> Patch fails Contradiction 
 }
 
 pub fn Patch.is_filled(self) -> Bool { @detail is :filled(_) }
+
+// Returns whether one of the square's cells could have this sounding, for all that's known.
+pub spec fn Patch.allows(self, cell: Cell, sounding: Sounding) -> Bool {
+  match @detail {
+    :summarized => @summary.allows(sounding)
+    :disputed => true
+    :filled(cells) =>
+      cells.get((cell.y - @square.y) * @square.width + cell.x - @square.x) == sounding
+  }
+}
+
+pub fn Patch.verdict(self, cell: Cell, required: Depth) -> Verdict {
+  require @square.has(cell)
+  claim every sounding: Sounding {
+    if @allows(cell, sounding) {
+      result != if sounding.is_deep(required) { Verdict.blocked } else { Verdict.deep }
+    }
+  }
+
+  match @detail {
+    :summarized => @summary.verdict(required)
+    :disputed => :undecided
+    :filled(cells) => if cells[@square.index_of(cell)].is_deep(required) { :deep } else { :blocked }
+  }
+}
 
 // Returns a patch for each of a grid's large squares.
 pub fn of_overview(grid: Grid, checksum: u64, parts: [Summary]) -> List<Patch> fails Contradiction {

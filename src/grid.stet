@@ -13,6 +13,16 @@ pub data Grid { width: Side, height: Side }
 pub data Square { x: Offset, y: Offset, width: Side, height: Side }
   where x + width <= max_side and y + height <= max_side
 
+// Returns the cells to the left, to the right, above and below, which may be outside the grid.
+pub fn Cell.neighbors(self) -> [Cell; 4] {
+  [
+    Cell { x: @x - 1, y: @y },
+    Cell { x: @x + 1, y: @y },
+    Cell { x: @x, y: @y - 1 },
+    Cell { x: @x, y: @y + 1 },
+  ]
+}
+
 pub fn Grid.area(self) -> Size { @width * @height }
 
 pub fn Grid.has(self, cell: Cell) -> Bool { 0 <= cell.x < @width and 0 <= cell.y < @height }

@@ -1,0 +1,142 @@
+// Decides whether a deep channel joins two cells, from what has arrived so far.
+import ./chart { Chart }
+import ./grid { Cell, Grid }
+import ./patch { Patch }
+import ./search { Reach }
+import ./summary { Depth, Sounding, Verdict }
+
+pub data Question { required: Depth, from: Cell, to: Cell }
+
+pub type Answer =
+  | open(List<Cell>)       // a route through proven cells
+  | barrier(List<Cell>)    // blocked cells that any route would have to cross
+  | undecided(List<Cell>)  // the possible route with the fewest unproven cells
+
+pub fn Question.fits(self, grid: Grid) -> Bool { grid.has(@from) and grid.has(@to) }
+
+pub fn decide(chart: Chart, question: Question) -> Answer {
+  require question.fits(chart.grid)
+  claim if result is :open(route) {
+    is_route(chart.grid, question, route) and every cell in route { chart.at(cell) == :deep }
+  }
+
+  claim if result is :barrier(wall) {
+    stops_every_route(chart.grid, question, wall)
+      and every cell in wall { chart.at(cell) == :blocked }
+  }
+
+  for end in [question.from, question.to] {
+    if chart.at(end) is :blocked { return :barrier([end]) }
+  }
+
+  near_side = search.spread(chart.grid, question.from, question.to, cell => chart.at(cell))
+  route =
+    near_side.way_to(question.to) else return :barrier(find_barrier(chart, question, near_side))
+  if not route.all(cell => chart.at(cell) is :deep) { return :undecided(route) }
+  if not check_route(chart.grid, question, route) { panic("the search found a broken route") }
+  :open(route)
+}
+
+// ## Routes
+
+// A route stays in the grid, and only steps between cells that share an edge.
+pub spec fn is_route(grid: Grid, question: Question, cells: [Cell]) -> Bool {
+  cells.size > 0
+    and cells[0] == question.from
+    and cells[cells.size - 1] == question.to
+    and (every cell in cells { grid.has(cell) })
+    and (every i in 1..cells.size { share_an_edge(cells[i - 1], cells[i]) })
+}
+
+spec fn share_an_edge(a: Cell, b: Cell) -> Bool {
+  (a.x == b.x and (a.y == b.y + 1 or b.y == a.y + 1))
+    or (a.y == b.y and (a.x == b.x + 1 or b.x == a.x + 1))
+}
+
+fn check_route(grid: Grid, question: Question, cells: [Cell]) -> Bool {
+  claim if result { is_route(grid, question, cells) }
+
+  if cells.first() != question.from or cells.last() != question.to { return false }
+  if not cells.all(cell => grid.has(cell)) { return false }
+  for i in 1..cells.size {
+    if not cells[i - 1].neighbors().has(cells[i]) { return false }
+  }
+
+  true
+}
+
+// ## Barriers
+
+pub spec fn stops_every_route(grid: Grid, question: Question, wall: [Cell]) -> Bool {
+  every route: [Cell] {
+    if is_route(grid, question, route) {
+      any cell in route { wall.has(cell) }
+    }
+  }
+}
+
+// All of the cells that border the near side are blocked. This keeps just those that also face the
+// far side, which leaves out islands.
+fn find_barrier(chart: Chart, question: Question, near_side: Reach) -> List<Cell> {
+  claim stops_every_route(chart.grid, question, result)
+  claim every cell in result { chart.at(cell) == :blocked }
+
+  far_side = search.spread(
+    chart.grid,
+    question.to,
+    question.from,
+    cell => if near_side.borders(cell) { Verdict.blocked } else { Verdict.deep },
+  )
+  wall = border_of(chart.grid, far_side)
+  is_sealed = far_side.has(question.to)
+    and not far_side.has(question.from)
+    and wall.all(cell => chart.at(cell) is :blocked)
+  if not is_sealed { panic("the search found a barrier with a hole") }
+
+  prove every route: [Cell] {
+    if is_route(chart.grid, question, route) {
+      any cell in route { wall.has(cell) }
+    }
+  } by {
+    if is_route(chart.grid, question, route) {
+      entering_crosses_border(far_side, route, route.size - 1)
+    }
+  }
+
+  wall
+}
+
+fn border_of(grid: Grid, side: Reach) -> List<Cell> {
+  claim every cell: Cell {
+    if grid.has(cell) and side.borders(cell) { result.has(cell) }
+  }
+
+  var border = List<Cell>()
+  for y in 0..grid.height {
+    invariant every cell: Cell {
+      if grid.has(cell) and cell.y < y and side.borders(cell) { border.has(cell) }
+    }
+
+    for x in 0..grid.width {
+      invariant every cell: Cell {
+        if grid.has(cell) and (cell.y < y or (cell.y == y and cell.x < x)) and side.borders(cell) {
+          border.has(cell)
+        }
+      }
+
+      if side.borders(Cell { x, y }) { border.push(Cell { x, y }) }
+    }
+  }
+
+  border
+}
+
+// A route that starts outside a region, and is inside it by step `last`, has been on its border.
+proof fn entering_crosses_border(side: Reach, route: [Cell], last: Int) {
+  require 0 <= last < route.size and not side.has(route[0]) and side.has(route[last])
+  require every i in 1..route.size { share_an_edge(route[i - 1], route[i]) }
+  claim any cell in route { side.borders(cell) }
+  decreases last
+
+  if side.has(route[last - 1]) { entering_crosses_border(side, route, last - 1) }
+}

@@ -14,6 +14,50 @@ pub type Answer =
 
 pub fn Question.fits(self, grid: Grid) -> Bool { grid.has(@from) and grid.has(@to) }
 
+pub fn of(grid: Grid, patches: [Patch], question: Question) -> Answer {
+  require question.fits(grid)
+
+  // Whatever the rest of the seabed turns out to be, a ship on an open route doesn't run aground,
+  // and a barrier doesn't hide a channel.
+  claim every seabed: [List<Sounding>] {
+    if could_be(seabed, patches) and result is :open(route) {
+      is_channel(seabed, grid, question, route)
+    }
+  }
+
+  claim every seabed: [List<Sounding>], route: [Cell] {
+    if could_be(seabed, patches) and result is :barrier(_) {
+      not is_channel(seabed, grid, question, route)
+    }
+  }
+
+  decide(Chart.of(grid, patches, question.required), question)
+}
+
+// Returns whether a seabed, given as its rows, agrees with everything that has arrived.
+spec fn could_be(seabed: [List<Sounding>], patches: [Patch]) -> Bool {
+  every patch in patches {
+    every cell: Cell {
+      if patch.square.has(cell) { patch.allows(cell, sounding_at(seabed, cell)) }
+    }
+  }
+}
+
+spec fn is_channel(
+  seabed: [List<Sounding>],
+  grid: Grid,
+  question: Question,
+  route: [Cell],
+) -> Bool {
+  is_route(grid, question, route) and every cell in route {
+    sounding_at(seabed, cell) is :depth(depth) and depth >= question.required
+  }
+}
+
+spec fn sounding_at(seabed: [List<Sounding>], cell: Cell) -> Sounding {
+  seabed.get(cell.y)?.get(cell.x) else :unsurveyed
+}
+
 pub fn decide(chart: Chart, question: Question) -> Answer {
   require question.fits(chart.grid)
   claim if result is :open(route) {

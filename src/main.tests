@@ -196,3 +196,59 @@ test "a launch can't use staff's commands, nor staff a launch's" {
     expect send("ann", slope().header("bar")) == "ERR bad"
   })
 }
+
+// ## Questions
+
+// Returns the words for the cells of a row, from the left edge.
+fn along_row(y: Int, width: Size) -> Text { List.filled_by(width, x => "{x},{y}").join(" ") }
+
+test "the overview alone can show a route or a barrier" {
+  with_server(() => {
+    need = announce("launch", slope().header("bar"))
+    sign_in_staff("ann")
+    expect send("ann", "ASK bar 208 0,3 191,3") == "UNDECIDED"
+
+    _ = play_round("launch", slope(), need)
+    expect send("ann", "ASK bar 208 0,3 191,3") == "OPEN {along_row(3, 192)}"
+    expect send("ann", "ASK bar 209 0,3 191,3") == "UNDECIDED"
+    expect send("ann", "ASK bar 273 0,3 191,3") == "BARRIER 191,3"
+  })
+}
+
+test "a gap in the survey is never crossed, however little depth is required" {
+  with_server(() => {
+    seabed = Seabed.parse("9 ? 9\n9 9 ?")
+    need = begin("launch", seabed)
+    sign_in_staff("ann")
+    expect send("ann", "ASK bar -2147483648 0,0 2,0") == "UNDECIDED"
+    expect finish("launch", seabed, need) == "DONE"
+    expect send("ann", "ASK bar -2147483648 0,0 2,0") == "BARRIER 1,0 2,1"
+  })
+}
+
+test "a square that was contradicted proves nothing until its cells arrive" {
+  with_server(() => {
+    need = begin("launch", slope())
+    sign_in_staff("ann")
+    expect send("ann", "ASK bar 100 0,5 191,5") == "OPEN {along_row(5, 192)}"
+    _ = play_round("launch", slope().with_depth(130, 5, 3), need)
+    expect send("ann", "ASK bar 100 0,5 191,5") == "UNDECIDED"
+
+    expect finish("again", slope(), announce("again", slope().header("bar"))) == "DONE"
+    expect send("ann", "ASK bar 100 0,5 191,5") == "OPEN {along_row(5, 192)}"
+  })
+}
+
+test "a question has to be about cells of a survey" {
+  with_server(() => {
+    _ = begin("launch", slope())
+    sign_in_staff("ann")
+    expect send("ann", "ASK other 5 0,0 1,1") == "ERR missing"
+    for end in ["192,0", "0,64", "-1,0", "9223372036854775807,0"] {
+      expect send("ann", "ASK bar 5 0,0 {end}") == "ERR outside"
+      expect send("ann", "ASK bar 5 {end} 0,0") == "ERR outside"
+    }
+
+    expect send("ann", "ASK bar 5.5 0,0 1,1") == "ERR bad"
+  })
+}

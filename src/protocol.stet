@@ -1,5 +1,6 @@
 // Turns lines into values, and values into lines. A parser returns none for a malformed line.
-import ./grid { Grid, Side, Square }
+import ./answer { Answer, Question }
+import ./grid { Cell, Grid, Side, Square }
 import ./state { Header, Name, Piece, Request }
 import ./summary { Depth, Sounding, Span, Summary }
 
@@ -76,15 +77,41 @@ pub fn square_word(square: Square) -> Text {
 
 // ## Staff
 
-pub type Command = surveys | grid(Name) | drop(Name)
+pub type Command = surveys | ask(Name, Question) | grid(Name) | drop(Name)
 
 pub fn parse_command(line: Str) -> Command? {
   match line.words().list() {
     ["SURVEYS"] => :surveys
+    ["ASK", name, depth, from, to] => :ask(try Name.of(name), try parse_question(depth, from, to))
     ["GRID", name] => :grid(try Name.of(name))
     ["DROP", name] => :drop(try Name.of(name))
     else => none
   }
+}
+
+fn parse_question(depth: Str, from: Str, to: Str) -> Question? {
+  Question { required: try parse_depth(depth), from: try parse_cell(from), to: try parse_cell(to) }
+}
+
+fn parse_cell(word: Str) -> Cell? {
+  (x, y) = word.cut(',')
+  Cell { x: try x.to_int(), y: try y?.to_int() }
+}
+
+// A possible route isn't shown, so that nobody can take it for a proven one.
+pub fn answer_line(found: Answer) -> Text {
+  match found {
+    :open(route) => cells_line("OPEN", route)
+    :barrier(wall) => cells_line("BARRIER", wall)
+    :undecided(_) => "UNDECIDED"
+  }
+}
+
+fn cells_line(first_word: Str, cells: [Cell]) -> Text {
+  var line = copy first_word
+  for cell in cells { line.add(" {cell.x},{cell.y}") }
+
+  line
 }
 
 pub fn row_line(soundings: [Sounding]) -> Text {

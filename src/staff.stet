@@ -1,9 +1,11 @@
 // Serves a member of the harbor's staff, one command at a time.
 import server/listener
 import server/rules
+import ./answer { Answer, Question }
 import ./export
 import ./protocol { Command }
 import ./rejection { Rejection }
+import ./searches
 import ./state { database, Name }
 
 pub fn serve(edit connection: listener.Connection) {
@@ -18,12 +20,20 @@ pub fn serve(edit connection: listener.Connection) {
 fn run(edit connection: listener.Connection, command: Command) {
   match command {
     :surveys => list_surveys(edit connection)
+    :ask(name, question) => connection.send("{protocol.answer_line(ask(name, question))}\n")
     :grid(name) => send_grid(edit connection, name)
     :drop(name) => {
       database.change(rules.no_caller(), (state, _) => state.drop(name))
       connection.send("OK\n")
     }
   }
+}
+
+fn ask(name: Name, question: Question) -> Answer {
+  searches.run(name, (survey, patches) => {
+    if not question.fits(survey.grid) { fail Rejection.outside }
+    answer.of(survey.grid, patches, question)
+  })
 }
 
 fn list_surveys(edit connection: listener.Connection) {

@@ -1,5 +1,5 @@
 // A verdict on every cell of a grid, for one required depth.
-import ./grid { Cell, Grid }
+import ./grid { Cell, Grid, Square }
 import ./patch { Patch }
 import ./summary { Depth, Verdict }
 
@@ -37,6 +37,14 @@ pub spec fn Chart.rests_on(self, patches: [Patch], required: Depth) -> Bool {
 // There's no water outside the grid.
 pub fn Chart.at(self, cell: Cell) -> Verdict {
   if @grid.has(cell) { @rows[cell.y][cell.x] } else { :blocked }
+}
+
+// Blocks a square whatever its depth, so that a search finds some other way. The chart is then only
+// good for planning.
+pub fn Chart.rule_out(edit self, square: Square) {
+  for y in square.y..square.y + square.height {
+    for x in square.x..square.x + square.width { @rows[y][x] = :blocked }
+  }
 }
 
 fn Chart.paint(edit self, patch: Patch, required: Depth) {

@@ -1,4 +1,3 @@
-import ./grid { Square }
 import ./summary { Sounding }
 
 const pair: List<Sounding> = [:depth(5), :depth(9)]

@@ -1,16 +1,12 @@
 // Puts a finished survey's patches back together.
-import ./grid { Cell, Grid, large_side }
-import ./patch { Patch }
+import ./grid { Cell, Grid }
+import ./patch as patching { Patch }
 import ./summary { Sounding }
 
 // The patches have to be filled, and in order of their top rows.
 pub fn row(grid: Grid, patches: [Patch], y: Int) -> List<Sounding> {
-  // No patch is higher than a large square, so only these can reach the row.
-  first = patches.partition_point(patch => patch.square.y <= y - large_side)
-  end = patches.partition_point(patch => patch.square.y <= y)
-
   var soundings = List.filled<Sounding?>(grid.width, none)
-  for patch in patches[first..end] {
+  for patch in patching.near_row(patches, y) {
     square = patch.square
     if y >= square.y + square.height { continue }
     :filled(cells) = patch.detail else panic("the survey is complete")

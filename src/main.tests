@@ -252,3 +252,89 @@ test "a question has to be about cells of a survey" {
     expect send("ann", "ASK bar 5.5 0,0 1,1") == "ERR bad"
   })
 }
+
+// ## Steering
+
+// Deep water with a bar across it at x = 100, which has a gap at y = 20 that's 30 deep. The
+// shallowest water is an unrelated bank in the top right corner.
+fn bar_with_gap() -> Seabed {
+  Seabed.filled_by(256, 64, (x, y) => {
+    if x > 250 and y < 5 {
+      1
+    } else if x != 100 {
+      i32(50 + (x + y) % 3)
+    } else if y == 20 {
+      30
+    } else {
+      10
+    }
+  })
+}
+
+// Signs in staff, and has them ask a question before the overview. Returns the request after it.
+fn begin_with_question(seabed: Seabed, ask: Str) -> Text {
+  need = announce("launch", seabed.header("bar"))
+  sign_in_staff("ann")
+  expect send("ann", ask) == "UNDECIDED"
+  play_round("launch", seabed, need)
+}
+
+test "a question is settled by the squares along the bar, and then the rest is collected" {
+  with_server(() => {
+    (required, expected) = each(
+      (30, "OPEN {along_row(20, 181)}"),
+      (31, "BARRIER {List.filled_by(64, y => "100,{y}").join(" ")}"),
+    )
+    ask = "ASK bar {required} 0,20 180,20"
+    var need = begin_with_question(bar_with_gap(), ask), requests = List<Text>()
+    expect need == "NEED quarters:64,0,64,64"
+    while send("ann", ask) == "UNDECIDED" {
+      for request in need.trim_prefix("NEED ").words() { requests.push(request) }
+      need = play_round("launch", bar_with_gap(), need)
+    }
+
+    expect send("ann", ask) == expected
+    expect requests
+      .filter(request => request.starts_with("cells:"))
+      .all(request => request.starts_with("cells:96,") and request.ends_with(",8,8"))
+
+    expect need == "NEED cells:192,0,64,64"
+    expect finish("launch", bar_with_gap(), need) == "DONE"
+    expect_grid("ann", bar_with_gap())
+  })
+}
+
+test "a question still steers the upload after a restart" {
+  with_server(() => {
+    _ = begin_with_question(bar_with_gap(), "ASK bar 30 0,20 180,20")
+    power_loss()
+    start([])
+    expect announce("again", bar_with_gap().header("bar")) == "NEED quarters:64,0,64,64"
+  })
+}
+
+test "refused quarters don't hold up the rest, and only the square's cells can clear it" {
+  with_server(() => {
+    need = begin_with_question(bar_with_gap(), "ASK bar 30 0,20 180,20")
+    expect play_round("launch", bar_with_gap().with_depth(100, 3, 9), need)
+      == "REFUSED 64,0,64,64\nNEED cells:192,0,64,64"
+    expect announce("again", bar_with_gap().header("bar")) == "NEED cells:64,0,64,64"
+  })
+}
+
+test "a survey has room for 64 open questions, and a settled one frees its place" {
+  with_server(() => {
+    need = begin_with_question(slope(), "ASK bar 209 0,0 191,0")
+    for y in 1..64 { expect send("ann", "ASK bar 209 0,0 191,{y}") == "UNDECIDED" }
+
+    expect send("ann", "ASK bar 209 0,0 191,0") == "UNDECIDED"
+    expect send("ann", "ASK bar 350 0,0 1,1") == "ERR full"
+
+    var said = need
+    while send("ann", "ASK bar 209 0,0 191,0") == "UNDECIDED" {
+      said = play_round("launch", slope(), said)
+    }
+
+    expect send("ann", "ASK bar 350 0,0 1,1") == "UNDECIDED"
+  })
+}

@@ -1,7 +1,7 @@
 // What the server knows about one square, and the only ways for that to grow. A survey's patches
 // cover its grid without overlapping.
 import server/store
-import ./grid { Cell, Grid, Square }
+import ./grid { Cell, Grid, Square, large_side }
 import ./summary as summaries { Depth, Sounding, Summary, Verdict }
 
 // A piece doesn't agree with what the launch said earlier.
@@ -54,6 +54,13 @@ pub fn Patch.verdict(self, cell: Cell, required: Depth) -> Verdict {
     :disputed => :undecided
     :filled(cells) => if cells[@square.index_of(cell)].is_deep(required) { :deep } else { :blocked }
   }
+}
+
+// Narrows patches, in order of their top rows, to those that start close enough to reach row y.
+pub fn near_row(patches: [Patch], y: Int) -> [Patch] {
+  first = patches.partition_point(patch => patch.square.y <= y - large_side)
+  end = patches.partition_point(patch => patch.square.y <= y)
+  patches[first..end]
 }
 
 // Returns a patch for each of a grid's large squares.

@@ -30,10 +30,16 @@ fn run(edit connection: listener.Connection, command: Command) {
 }
 
 fn ask(name: Name, question: Question) -> Answer {
-  searches.run(name, (survey, patches) => {
+  found = searches.run(name, (survey, patches) => {
     if not question.fits(survey.grid) { fail Rejection.outside }
     answer.of(survey.grid, patches, question)
   })
+
+  if found is :undecided(_) and not database.state().survey(name).questions.has(question) {
+    database.change(rules.no_caller(), (state, _) => state.remember(name, question))
+  }
+
+  found
 }
 
 fn list_surveys(edit connection: listener.Connection) {

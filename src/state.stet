@@ -1,12 +1,14 @@
 // The stored surveys, and the changes that can be made to them. Nothing here waits.
 import server/saved_state
 import server/store
+import ./answer { Question }
 import ./grid { Grid, Square }
 import ./patch as patches { Contradiction, Patch }
 import ./rejection { Rejection }
 import ./summary { Depth, Sounding, Summary }
 
 const max_surveys = 32
+const max_open_questions = 64  // for each survey
 
 pub type Name = Text where 1 <= it.size <= 64 and it.bytes.all(byte => is_name_byte(byte))
 
@@ -26,8 +28,9 @@ pub data Survey {
   grid: Grid,
   checksum: u64,
   filled_cells: Size = 0,
-  pieces: Size = 0,    // how many were accepted, the first being the overview
-  disputes: Size = 0,  // how many squares have ever been disputed
+  pieces: Size = 0,                // how many were accepted, the first being the overview
+  disputes: Size = 0,              // how many squares have ever been disputed
+  questions: List<Question> = [],  // those that steer the upload, oldest first
 }
 
 // The survey's name, and the y and x of the patch's top left cell.
@@ -66,7 +69,7 @@ pub State is saved_state.Stored {
 
 pub fn Survey.is_complete(self) -> Bool { @filled_cells == @grid.area() }
 
-fn Survey.has_header(self, header: Header) -> Bool {
+pub fn Survey.has_header(self, header: Header) -> Bool {
   @grid == header.grid and @checksum == header.checksum
 }
 
@@ -88,6 +91,25 @@ pub fn State.drop(edit self, name: Name) {
   if not @surveys.has(name) { fail Rejection.missing }
   @surveys.remove(name)
   _ = @patches.remove_range(:under(name))
+}
+
+// ## Questions
+
+// Saves an undecided question, so that the upload works on it even after its asker has left.
+pub fn State.remember(edit self, name: Name, question: Question) {
+  edit survey = @surveys.get_to_edit(name) else fail Rejection.missing
+  if not question.fits(survey.grid) { fail Rejection.outside }
+  if survey.questions.has(question) { return }
+  if survey.questions.size >= max_open_questions { fail Rejection.full }
+  survey.questions.push(question)
+}
+
+pub fn State.forget(edit self, header: Header, question: Question) {
+  survey = @survey_of(header)
+  @surveys.put(header.name, Survey {
+    ..survey,
+    questions: survey.questions.filter(other => other != question),
+  })
 }
 
 // ## Uploads

@@ -17,7 +17,7 @@ pub fn pull(edit connection: listener.Connection, header: Header) {
   // Asking this launch for these again would only get the same piece.
   var refused = Set<Square>()
   loop {
-    requests = planner.next_round(database.state(), header, refused)
+    requests = planner.next_round(header, refused)
     if requests.is_empty() { break }
 
     connection.send("{protocol.need_line(requests)}\n")

@@ -1,0 +1,66 @@
+// Picks the pieces that are likeliest to settle a question.
+import ./answer { Question }
+import ./chart { Chart }
+import ./grid { Cell, Grid, Square }
+import ./patch as patching { Patch }
+import ./search
+import ./state { Request }
+
+// The first route's squares are the likeliest to matter. The others save round trips when there's a
+// long shoal, all of which has to be looked at.
+const routes_per_round = 4
+const max_requests = 32
+
+// Below this many cells, quarters would save too little to be worth another round.
+const max_area_sent_whole = 64
+
+// Requests the undecided squares on a few possible routes that share none. Returns none if the
+// question is settled, and no requests if it's only waiting on squares that were refused.
+pub fn requests_for(
+  grid: Grid,
+  patches: [Patch],
+  question: Question,
+  refused: Set<Square>,
+) -> List<Request>? {
+  var chart = Chart.of(grid, patches, question.required), requests = List<Request>()
+  :undecided(first_route) = answer.decide(chart, question) else return none
+
+  var route = first_route
+  for route_number in 1..=routes_per_round {
+    for patch in undecided_along(route, chart, patches) {
+      if not refused.has(patch.square) { requests.push(request_for(patch)) }
+      if requests.size == max_requests { return requests }
+      chart.rule_out(patch.square)
+    }
+
+    if route_number == routes_per_round { break }
+    reach = search.spread(grid, question.from, question.to, cell => chart.at(cell))
+    route = reach.way_to(question.to) else break
+  }
+
+  requests
+}
+
+// The shallowest come first, since they're the likeliest to block the route.
+fn undecided_along(route: [Cell], chart: Chart, patches: [Patch]) -> List<Patch> {
+  var found = Map<Square, Patch>(), latest: Square? = none
+  for cell in route {
+    if chart.at(cell) is not :undecided or latest?.has(cell) == true { continue }
+    patch = patching.near_row(patches, cell.y).first_where(patch => patch.square.has(cell))
+      else panic("the patches cover the grid")
+    found[patch.square] = patch
+    latest = patch.square
+  }
+
+  found.values().sorted_by(patch => {
+    patch.summary.span?.shallowest else panic("a square with no soundings is never undecided")
+  })
+}
+
+fn request_for(patch: Patch) -> Request {
+  if patch.detail is :disputed or patch.square.area() <= max_area_sent_whole {
+    :cells(patch.square)
+  } else {
+    :quarters(patch.square)
+  }
+}

@@ -1,5 +1,5 @@
 // These tests run the real main on a simulated network, disk and clock.
-import server/scenarios { power_loss, start, write_bytes }
+import server/scenarios { power_loss, start, wait, write_bytes }
 import ./launch/seabed { Seabed }
 
 with scenarios
@@ -336,5 +336,52 @@ test "a survey has room for 64 open questions, and a settled one frees its place
     }
 
     expect send("ann", "ASK bar 350 0,0 1,1") == "UNDECIDED"
+  })
+}
+
+// ## Watching
+
+// Returns what has been sent to a connection a second from now.
+fn news(connection: Str) -> Text {
+  wait(1s)
+  write_bytes(connection, "", 100ms).bytes().utf8_lossy().trim_end()
+}
+
+test "a watcher hears of the route early, and then that the grid is complete" {
+  with_server(() => {
+    var need = begin_with_question(bar_with_gap(), "WATCH bar 30 0,20 180,20")
+    wait(1h, jumps: 10)  // A slow link doesn't make a watcher idle.
+    need = announce("again", bar_with_gap().header("bar"))
+    while need != "NEED cells:192,0,64,64" { need = play_round("again", bar_with_gap(), need) }
+
+    expect news("ann") == "OPEN {along_row(20, 181)}"
+    expect finish("again", bar_with_gap(), need) == "DONE"
+    expect news("ann") == "COMPLETE"
+    expect send("ann", "WATCH bar 31 100,20 0,0") == "BARRIER 100,20\nCOMPLETE"
+  })
+}
+
+test "a watcher is told when a contradiction takes a route away" {
+  with_server(() => {
+    need = begin_with_question(slope(), "WATCH bar 100 0,5 191,5")
+    expect news("ann") == "OPEN {along_row(5, 192)}"
+    _ = play_round("launch", slope().with_depth(130, 5, 3), need)
+    expect news("ann") == "UNDECIDED"
+
+    _ = play_round("again", slope(), announce("again", slope().header("bar")))
+    expect news("ann") == "OPEN {along_row(5, 192)}"
+  })
+}
+
+test "a watch ends at the next command, or when its survey is dropped" {
+  with_server(() => {
+    _ = begin_with_question(slope(), "WATCH bar 209 0,5 191,5")
+    wait(1s)
+    expect send("ann", "SURVEYS") == "STOPPED\nSURVEYS 1\nbar 192 64 0"
+
+    expect send("ann", "WATCH bar 209 0,5 191,5") == "UNDECIDED"
+    sign_in_staff("bo")
+    expect send("bo", "DROP bar") == "OK"
+    expect news("ann") == "ERR missing"
   })
 }

@@ -77,12 +77,14 @@ pub fn square_word(square: Square) -> Text {
 
 // ## Staff
 
-pub type Command = surveys | ask(Name, Question) | grid(Name) | drop(Name)
+pub type Command = surveys | ask(Name, Question) | watch(Name, Question) | grid(Name) | drop(Name)
 
 pub fn parse_command(line: Str) -> Command? {
   match line.words().list() {
     ["SURVEYS"] => :surveys
     ["ASK", name, depth, from, to] => :ask(try Name.of(name), try parse_question(depth, from, to))
+    ["WATCH", name, depth, from, to] =>
+      :watch(try Name.of(name), try parse_question(depth, from, to))
     ["GRID", name] => :grid(try Name.of(name))
     ["DROP", name] => :drop(try Name.of(name))
     else => none

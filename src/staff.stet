@@ -1,4 +1,5 @@
 // Serves a member of the harbor's staff, one command at a time.
+import tasks
 import server/listener
 import server/rules
 import ./answer { Answer, Question }
@@ -6,7 +7,10 @@ import ./export
 import ./protocol { Command }
 import ./rejection { Rejection }
 import ./searches
-import ./state { database, Name }
+import ./state { database, Header, Name, Survey }
+
+// However fast pieces arrive, a watcher searches no more often than this.
+const watch_interval = 250ms
 
 pub fn serve(edit connection: listener.Connection) {
   loop {
@@ -21,6 +25,7 @@ fn run(edit connection: listener.Connection, command: Command) {
   match command {
     :surveys => list_surveys(edit connection)
     :ask(name, question) => connection.send("{protocol.answer_line(ask(name, question))}\n")
+    :watch(name, question) => watch(edit connection, name, question)
     :grid(name) => send_grid(edit connection, name)
     :drop(name) => {
       database.change(rules.no_caller(), (state, _) => state.drop(name))
@@ -40,6 +45,40 @@ fn ask(name: Name, question: Question) -> Answer {
   }
 
   found
+}
+
+// Sends the answer, and again when it changes, until the upload ends or the client sends something.
+fn watch(edit connection: listener.Connection, name: Name, question: Question) {
+  Survey { grid, checksum, .. } = database.state().survey(name)
+  header = Header { name, grid, checksum }
+  var last_sent = ""
+  loop {
+    // This is read before the search, so that a piece that arrives meanwhile counts as news.
+    seen = database.state().survey_of(header)
+    found = ask(name, question)
+    line = protocol.answer_line(found)
+    if line != last_sent { connection.send("{line}\n") }
+    if seen.is_complete() { return connection.send("COMPLETE\n") }
+    last_sent = line
+
+    connection.mark_idle()
+    connection.flush()
+    _ = tasks.sleep(watch_interval)
+    is_settled = found is not :undecided(_)
+    news = database.watch(state => has_news(state.surveys.get(name), header, seen, is_settled))
+    if connection.wait_for_input_or(news.key, forever, () => news.is_due()) is :input {
+      return connection.send("STOPPED\n")
+    }
+  }
+}
+
+// Any piece may settle a question, but only a dispute can unsettle one.
+fn has_news(current: Survey?, header: Header, seen: Survey, is_settled: Bool) -> Bool {
+  survey = current else return true
+  not survey.has_header(header)
+    or survey.is_complete()
+    or survey.disputes != seen.disputes
+    or (not is_settled and survey.pieces != seen.pieces)
 }
 
 fn list_surveys(edit connection: listener.Connection) {

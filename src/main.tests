@@ -1,5 +1,6 @@
 // These tests run the real main on a simulated network, disk and clock.
-import server/scenarios { power_loss, start, wait, write_bytes }
+import tasks
+import server/scenarios { close, power_loss, start, wait, write_bytes }
 import ./launch/seabed { Seabed }
 
 with scenarios
@@ -383,5 +384,86 @@ test "a watch ends at the next command, or when its survey is dropped" {
     sign_in_staff("bo")
     expect send("bo", "DROP bar") == "OK"
     expect news("ann") == "ERR missing"
+  })
+}
+
+// ## Races and failures
+
+// Two large squares, with a shoal in the second that a question has to look into.
+fn small_bar() -> Seabed {
+  Seabed.filled_by(104, 2, (x, y) => if x == 70 and y == 0 { 1 } else { i32(20 + x % 2) })
+}
+
+test "a piece that's cut off by the link isn't taken for a whole one" {
+  with_server(() => {
+    seabed = Seabed.parse("4 5 66")
+    _ = begin("launch", seabed)
+    _ = write_bytes("launch", "4 5 6", 1s)
+    close("launch")
+
+    sign_in_staff("ann")
+    expect send("ann", "ASK bar 4 0,0 2,0") == "OPEN 0,0 1,0 2,0"
+    expect finish("again", seabed, announce("again", seabed.header("bar"))) == "DONE"
+    expect_grid("ann", seabed)
+  })
+}
+
+test "two connections can send one grid at once, while staff ask about it" {
+  with_server(() => {
+    sign_in_staff("ann")
+    needs = List.filled_by(2, i => announce("launch-{i}", small_bar().header("bar")))
+    (endings, answers) = simulate(
+      only: [],
+      () => tasks.all(
+        () => tasks.map_index(2, i => finish("launch-{i}", small_bar(), needs[i])),
+        () => List.filled_by(3, _ => send("ann", "ASK bar 20 69,0 71,0")),
+      ),
+    )
+
+    expect endings == ["DONE", "DONE"]
+    expect answers.all(answer => answer is "UNDECIDED" | "OPEN 69,0 69,1 70,1 71,1 71,0")
+    expect send("ann", "SURVEYS") == "SURVEYS 1\nbar 104 2 208"
+    expect_grid("ann", small_bar())
+  })
+}
+
+test "a late piece from an old connection can't undo the cells that have arrived" {
+  with_server(() => {
+    stale_need = begin_with_question(small_bar(), "ASK bar 20 69,0 71,0")
+    expect stale_need == "NEED quarters:64,0,40,2"
+    expect finish("new", small_bar(), announce("new", small_bar().header("bar"))) == "DONE"
+
+    expect play_round("launch", small_bar(), stale_need) == "DONE"
+    expect_grid("ann", small_bar())
+  })
+}
+
+// This runs many times, each with a different fault inside `simulate`: a crash, a power loss, a
+// full disk or a failed sync, at each write and sync in turn.
+test "whatever fails, a confirmed piece is kept and the upload can be finished" {
+  set_time_limit(120s)
+  with_server(() => {
+    var need = announce("launch", small_bar().header("bar")), confirmed = List<Text>()
+    sign_in_staff("ann")
+    expect send("ann", "ASK bar 20 69,0 71,0") == "UNDECIDED"
+    simulate(() => {
+      while need.starts_with("NEED ") {
+        next = play_round("launch", small_bar(), need)
+        if next.starts_with("NEED ") or next == "DONE" { confirmed.push(need) }
+        need = next
+      }
+    })
+
+    need = announce("again", small_bar().header("bar"))
+    while need.starts_with("NEED ") {
+      expect not confirmed.has(need)
+      need = play_round("again", small_bar(), need)
+    }
+
+    expect need == "DONE"
+    power_loss()
+    start([])
+    sign_in_staff("bo")
+    expect_grid("bo", small_bar())
   })
 }

@@ -16,7 +16,7 @@ pub fn next_round(header: Header, refused: Set<Square>) -> List<Request> {
   if pieces == 0 { return [:overview] }
 
   for question in questions {
-    wanted = searches.run(header.name, (survey, patches) => {
+    wanted = searches.run(:steering, header.name, (survey, patches) => {
       if not survey.has_header(header) { fail Rejection.missing }
       steering.requests_for(survey.grid, patches, question, refused)
     })

@@ -6,14 +6,18 @@ import ./patch { Patch }
 import ./rejection { Rejection }
 import ./state { database, Name, Survey }
 
-const max_at_once = 2
+// Each has its own line, so that a crowd of watchers can't hold up the upload that they wait for.
+pub type Purpose = answering | steering
+
+const max_at_once = 2  // for each purpose
 
 // Calls `search` with the survey as it is when its turn comes.
 pub fn run<R: Copy + Owned>(
+  purpose: Purpose,
   name: Name,
   search: pure fn(Survey, [Patch]) -> R fails Rejection,
 ) -> R {
-  slots.run_when_free("search", () => max_at_once, 1m, () => {
+  slots.run_when_free(purpose.name, () => max_at_once, 1m, () => {
     (survey, patches) = database.state().snapshot(name)
     cores.compute(() => search(survey, patches)) else fail Rejection.busy
   }) else fail Rejection.busy

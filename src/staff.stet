@@ -35,7 +35,7 @@ fn run(edit connection: listener.Connection, command: Command) {
 }
 
 fn ask(name: Name, question: Question) -> Answer {
-  found = searches.run(name, (survey, patches) => {
+  found = searches.run(:answering, name, (survey, patches) => {
     if not question.fits(survey.grid) { fail Rejection.outside }
     answer.of(survey.grid, patches, question)
   })

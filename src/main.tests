@@ -1,6 +1,6 @@
 // These tests run the real main on a simulated network, disk and clock.
 import tasks
-import server/scenarios { close, power_loss, start, wait, write_bytes }
+import server/scenarios { checkpoint, close, power_loss, send_sigterm, start, wait, write_bytes }
 import ./launch/seabed { Seabed }
 
 with scenarios
@@ -435,6 +435,19 @@ test "a late piece from an old connection can't undo the cells that have arrived
 
     expect play_round("launch", small_bar(), stale_need) == "DONE"
     expect_grid("ann", small_bar())
+  })
+}
+
+// The listener gives a piece that has begun until its shutdown timeout.
+test "a shutdown doesn't wait for a watcher, and only briefly for a piece that has begun" {
+  with_server(() => {
+    (sent_so_far, limit_ms) = each(("", 1000), ("1..21/", 4000))
+    _ = begin_with_question(small_bar(), "WATCH bar 20 69,0 71,0")
+    _ = write_bytes("launch", sent_so_far, 1s)
+    since = checkpoint()
+    send_sigterm()
+    expect since.exit_codes() == [0]
+    expect checkpoint().at - since.at < limit_ms
   })
 }
 

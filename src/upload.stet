@@ -35,7 +35,7 @@ pub fn pull(edit connection: listener.Connection, header: Header) {
 
 // Reads a piece and saves it. Returns its square if it was refused.
 fn receive(edit connection: listener.Connection, header: Header, request: Request) -> Square? {
-  connection.mark_idle()  // The launch can resume, so a shutdown needn't wait for a slow piece.
+  connection.mark_idle()  // The launch can resume, so a shutdown needn't wait for the round.
   line = connection.read_line(max_piece_size).utf8_lossy()
   piece = protocol.parse_piece(header.grid, request, line) else fail Rejection.bad
   database.change(rules.no_caller(), (state, _) => state.receive(header, piece))

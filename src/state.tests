@@ -1,0 +1,42 @@
+import ./summary as summaries
+
+const square: Square = Square { x: 0, y: 0, width: 2, height: 1 }
+const cells: List<Sounding> = [:depth(4), :depth(6)]
+const wrong_cells: List<Sounding> = [:depth(3), :depth(6)]
+
+// Returns a state with one survey, whose overview has arrived.
+fn after_overview() -> (State, Header) {
+  whole = summaries.of_cells(square, cells)
+  header = Header { name: "bar", grid: Grid { width: 2, height: 1 }, checksum: whole.checksum }
+  var state = State.new()
+  state.announce(header)
+  expect state.receive(header, :overview([whole])) is none
+  (state, header)
+}
+
+test "a contradiction of cells that have arrived is refused, and leaves them in use" {
+  (fresh, header) = after_overview()
+  var state = fresh
+  expect state.receive(header, :cells(square, cells)) is none
+  before = state.snapshot("bar")
+  expect state.receive(header, :cells(square, wrong_cells)) == square
+  expect state.snapshot("bar") == before
+}
+
+test "quarters that agree with a disputed summary don't clear it" {
+  (fresh, header) = after_overview()
+  var state = fresh
+  expect state.receive(header, :cells(square, wrong_cells)) == square
+  halves = List.filled_by(2, i => summaries.of_cells(square.quarters()[i], cells[i..i + 1]))
+  expect state.receive(header, :quarters(square, halves)) is none
+  expect state.snapshot("bar").1.map(patch => patch.detail) == [:disputed]
+}
+
+test "dropping a survey leaves alone one whose name starts the same way" {
+  (fresh, header) = after_overview()
+  var state = fresh
+  state.announce(Header { ..header, name: "ba" })
+  expect state.snapshot("ba").1.is_empty()
+  state.drop("ba")
+  expect state.snapshot("bar").1.size == 1
+}

@@ -14,3 +14,16 @@
 4. Once an upload finishes, every depth is the launch's original whole number.
 5. A question is answered as soon as what has arrived settles it, and the pieces that could settle it are requested first.
 6. An upload that's cut off, by the link or by a crash, can always be finished, and loses nothing that the server had confirmed.
+
+## Other rules
+- A cell of exactly the required depth is deep enough. Both endpoints have to be deep enough too.
+- An open route is a shortest one through the cells proven so far, so a shorter one may appear later. A watcher gets the latest when the upload finishes.
+- A barrier is the rim of the water that may be reachable from the first endpoint, without its islands, so it can include shoreline. If an endpoint is blocked, the barrier is just that cell.
+- The possible route behind an `UNDECIDED` isn't shown, so that nobody takes it for a proven one.
+- Only a dispute withdraws an answer, and only a watcher is told. Someone who used `ASK` has to ask again.
+- Open questions steer the upload one at a time, oldest first. They outlast their asker's connection and a restart.
+- A square that's flat, or wholly unsurveyed, is filled in from its summary and never requested.
+- Two connections may upload the same grid at once. A piece for a square that the other has already split or filled is ignored.
+- A name belongs to one grid, known by its size and checksum, until staff drop it. Any launch may resume any survey.
+- There's room for 32 surveys, and 64 open questions about each. Past that, a new survey or a new undecided question gets `ERR full`.
+- A connection that's silent for five minutes is closed, unless it's watching.

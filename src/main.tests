@@ -102,6 +102,15 @@ fn begin(connection: Str, seabed: Seabed) -> Text {
   play_round(connection, seabed, announce(connection, seabed.header("bar")))
 }
 
+// This checksum was worked out from README.md's description, and not by either program.
+test "the upload in README.md" {
+  with_server(() => {
+    expect announce("launch", "UPLOAD tiny 3 2 7db2fbd5b40ea2f5") == "NEED overview"
+    expect send("launch", "31..92?/7db2fbd5b40ea2f5") == "NEED cells:0,0,3,2"
+    expect send("launch", "90 31 80 92 55 ?") == "DONE"
+  })
+}
+
 test "with no question to settle, the shallowest squares come first" {
   with_server(() => {
     var said = begin("launch", slope())

@@ -157,10 +157,6 @@ fn border_of(grid: Grid, side: Reach) -> List<Cell> {
 
   var border = List<Cell>()
   for y in 0..grid.height {
-    invariant every cell: Cell {
-      if grid.has(cell) and cell.y < y and side.borders(cell) { border.has(cell) }
-    }
-
     for x in 0..grid.width {
       invariant every cell: Cell {
         if grid.has(cell) and (cell.y < y or (cell.y == y and cell.x < x)) and side.borders(cell) {

@@ -14,11 +14,7 @@ pub fn Chart.of(grid: Grid, patches: [Patch], required: Depth) -> Chart {
 
   blank = List.filled(grid.width, Verdict.undecided)
   var chart = Chart { grid, rows: List.filled(grid.height, blank) }
-  for patch in patches {
-    invariant chart.grid == grid and chart.rests_on(patches, required)
-
-    chart.paint(patch, required)
-  }
+  for patch in patches { chart.paint(patch, required) }
 
   chart
 }

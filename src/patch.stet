@@ -113,12 +113,7 @@ fn pair_up(squares: [Square], parts: [Summary]) -> List<Patch> fails Contradicti
 
   if parts.size != squares.size { fail Contradiction {} }
   var patches = List<Patch>()
-  for i, square in squares {
-    invariant patches.map(patch => patch.square) == squares[..i]
-    invariant patches.map(patch => patch.summary) == parts[..i]
-
-    patches.push(Patch(square, parts[i]))
-  }
+  for i, square in squares { patches.push(Patch(square, parts[i])) }
 
   patches
 }

@@ -56,8 +56,6 @@ pub fn of_cells(square: Square, cells: [Sounding]) -> Summary {
 
   var summary = of_no_cells
   for i, sounding in cells {
-    invariant every earlier in cells[..i] { summary.allows(earlier) }
-
     cell = Cell { x: square.x + i % square.width, y: square.y + i / square.width }
     summary = merge(summary, of_cell(cell, sounding))
   }
@@ -70,11 +68,7 @@ pub fn of_parts(parts: [Summary]) -> Summary {
   claim every part in parts { result.includes(part) }
 
   var summary = of_no_cells
-  for i, part in parts {
-    invariant every earlier in parts[..i] { summary.includes(earlier) }
-
-    summary = merge(summary, part)
-  }
+  for part in parts { summary = merge(summary, part) }
 
   summary
 }

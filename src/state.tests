@@ -40,3 +40,22 @@ test "dropping a survey leaves alone one whose name starts the same way" {
   state.drop("ba")
   expect state.snapshot("bar").1.size == 1
 }
+
+// Returns whether `State.rules` allows this edit to a finished survey.
+fn is_allowed(make_edit: fn(edit State, Patch) fails Rejection) -> Bool {
+  (fresh, header) = after_overview()
+  var before = fresh
+  expect before.receive(header, :cells(square, cells)) is none
+
+  var after = copy before, tx = saved_state.fake_tx("", Moment.epoch())
+  make_edit(edit after, before.snapshot("bar").1[0])
+  saved_state.run_rules(before, after, edit tx)
+  tx.broken_rule is none
+}
+
+test "cells that have arrived can only go along with their survey" {
+  key = key_of("bar", square)
+  expect not is_allowed((state, patch) => state.patches.put(key, patch.disputed()))
+  expect not is_allowed((state, _) => state.patches.remove(key))
+  expect is_allowed((state, _) => state.drop("bar"))
+}

@@ -27,11 +27,29 @@ pub fn Grid.area(self) -> Size { @width * @height }
 
 pub fn Grid.has(self, cell: Cell) -> Bool { 0 <= cell.x < @width and 0 <= cell.y < @height }
 
+pub spec fn Grid.whole(self) -> Square { Square { x: 0, y: 0, width: @width, height: @height } }
+
 // Returns the large squares, row by row.
 pub fn Grid.large_squares(self) -> List<Square> {
+  claim @whole().is_tiled_by(result)
+  claim every square in result { square.width <= large_side and square.height <= large_side }
+
   var squares = List<Square>()
   for y in 0..@height by large_side {
     for x in 0..@width by large_side {
+      invariant are_apart(squares)
+      invariant every square in squares {
+        @whole().contains(square)
+          and square.y + square.height <= y + large_side
+          and (square.y + square.height <= y or square.x + square.width <= x)
+      }
+
+      invariant every cell: Cell {
+        if @has(cell) and (cell.y < y or (cell.y < y + large_side and cell.x < x)) {
+          any square in squares { square.has(cell) }
+        }
+      }
+
       width = min(large_side, @width - x)
       height = min(large_side, @height - y)
       squares.push(Square { x, y, width, height })
@@ -45,6 +63,37 @@ pub fn Square.area(self) -> Size { @width * @height }
 
 pub fn Square.has(self, cell: Cell) -> Bool {
   @x <= cell.x < @x + @width and @y <= cell.y < @y + @height
+}
+
+pub spec fn Square.contains(self, part: Square) -> Bool {
+  @x <= part.x
+    and part.x + part.width <= @x + @width
+    and @y <= part.y
+    and part.y + part.height <= @y + @height
+}
+
+pub spec fn Square.overlaps(self, other: Square) -> Bool {
+  @x < other.x + other.width
+    and other.x < @x + @width
+    and @y < other.y + other.height
+    and other.y < @y + @height
+}
+
+pub spec fn are_apart(squares: [Square]) -> Bool {
+  every j in 0..squares.size {
+    every i in 0..j { not squares[i].overlaps(squares[j]) }
+  }
+}
+
+// Returns whether each of the square's cells is in exactly one part, and no other cell is in any.
+pub spec fn Square.is_tiled_by(self, parts: [Square]) -> Bool {
+  are_apart(parts)
+    and (every part in parts { @contains(part) })
+    and (every cell: Cell {
+      if @has(cell) {
+        any part in parts { part.has(cell) }
+      }
+    })
 }
 
 // A square's cells are listed row by row.
@@ -62,6 +111,8 @@ pub fn Square.quarters(self) -> List<Square> {
   claim every cell: Cell {
     result.count(quarter => quarter.has(cell)) == if @has(cell) { 1 } else { 0 }
   }
+
+  claim @is_tiled_by(result)
 
   left = (@width + 1) / 2
   top = (@height + 1) / 2

@@ -22,11 +22,30 @@ pub Patch is store.Row
 
 // A square whose cells are all the same is filled in at once, so they never have to be sent.
 pub fn Patch.new(square: Square, summary: Summary) -> Patch fails Contradiction {
-  claim if succeeds { result.square == square and result.summary == summary }
+  claim succeeds == is_plausible(square, summary)
+  claim if succeeds {
+    result.square == square and result.summary == summary and result.is_fresh()
+  }
 
   patch = Patch { square, summary, detail: :summarized }
   sounding = summary.only_sounding() else return patch
   patch.filled_with(List.filled(square.area(), sounding))
+}
+
+// A summary can only be checked by itself if it says what every cell is.
+pub spec fn is_plausible(square: Square, summary: Summary) -> Bool {
+  sounding = summary.only_sounding() else return true
+  summaries.of_cells(square, List.filled(square.area(), sounding)) == summary
+}
+
+pub spec fn are_plausible(squares: [Square], parts: [Summary]) -> Bool {
+  parts.size == squares.size and every i, square in squares { is_plausible(square, parts[i]) }
+}
+
+// Returns whether the patch holds all that its summary says, and no more.
+pub spec fn Patch.is_fresh(self) -> Bool {
+  sounding = @summary.only_sounding() else return @detail is :summarized
+  @detail is :filled(cells) and every kept in cells.value { kept == sounding }
 }
 
 pub fn Patch.is_filled(self) -> Bool { @detail is :filled(_) }
@@ -65,17 +84,20 @@ pub fn near_row(patches: [Patch], y: Int) -> [Patch] {
 
 // Returns a patch for each of a grid's large squares.
 pub fn of_overview(grid: Grid, checksum: u64, parts: [Summary]) -> List<Patch> fails Contradiction {
+  claim succeeds
+    == (summaries.of_parts(parts).checksum == checksum
+      and are_plausible(grid.large_squares(), parts))
+  claim if succeeds { are_made_of(result, grid.large_squares(), parts) }
+
   if summaries.of_parts(parts).checksum != checksum { fail Contradiction {} }
   pair_up(grid.large_squares(), parts)
 }
 
 // Returns the patches that replace this one, given the summaries of its quarters.
 pub fn Patch.split(self, parts: [Summary]) -> List<Patch> fails Contradiction {
-  claim if succeeds { summaries.of_parts(parts) == @summary }
-  claim if succeeds {
-    result.map(quarter => quarter.square) == @square.quarters()
-      and result.map(quarter => quarter.summary) == parts
-  }
+  claim succeeds
+    == (summaries.of_parts(parts) == @summary and are_plausible(@square.quarters(), parts))
+  claim if succeeds { are_made_of(result, @square.quarters(), parts) }
 
   // No quarter is shallower or deeper than the launch first said, or has a gap that it left out.
   claim if succeeds {
@@ -107,9 +129,15 @@ pub fn Patch.filled_with(self, take cells: List<Sounding>) -> Patch fails Contra
 
 pub fn Patch.disputed(self) -> Patch { Patch { ..self, detail: :disputed } }
 
+pub spec fn are_made_of(patches: [Patch], squares: [Square], parts: [Summary]) -> Bool {
+  patches.map(patch => patch.square) == squares
+    and patches.map(patch => patch.summary) == parts
+    and every patch in patches { patch.is_fresh() }
+}
+
 fn pair_up(squares: [Square], parts: [Summary]) -> List<Patch> fails Contradiction {
-  claim if succeeds { result.map(patch => patch.square) == squares }
-  claim if succeeds { result.map(patch => patch.summary) == parts }
+  claim succeeds == are_plausible(squares, parts)
+  claim if succeeds { are_made_of(result, squares, parts) }
 
   if parts.size != squares.size { fail Contradiction {} }
   var patches = List<Patch>()

@@ -1,9 +1,10 @@
 // Decides whether a deep channel joins two cells, from what has arrived so far.
 import ./chart { Chart }
 import ./grid { Cell, Grid }
+import ./original { Seabed, sounding_at }
 import ./patch { Patch }
 import ./search { Reach }
-import ./summary { Depth, Sounding, Verdict }
+import ./summary { Depth, Verdict }
 
 pub data Question { required: Depth, from: Cell, to: Cell }
 
@@ -19,13 +20,13 @@ pub fn of(grid: Grid, patches: [Patch], question: Question) -> Answer {
 
   // Whatever the rest of the seabed turns out to be, a ship on an open route doesn't run aground,
   // and a barrier doesn't hide a channel.
-  claim every seabed: [List<Sounding>] {
+  claim every seabed: Seabed {
     if could_be(seabed, patches) and result is :open(route) {
       is_channel(seabed, grid, question, route)
     }
   }
 
-  claim every seabed: [List<Sounding>], route: [Cell] {
+  claim every seabed: Seabed, route: [Cell] {
     if could_be(seabed, patches) and result is :barrier(_) {
       not is_channel(seabed, grid, question, route)
     }
@@ -35,7 +36,7 @@ pub fn of(grid: Grid, patches: [Patch], question: Question) -> Answer {
 }
 
 // Returns whether a seabed, given as its rows, agrees with everything that has arrived.
-spec fn could_be(seabed: [List<Sounding>], patches: [Patch]) -> Bool {
+spec fn could_be(seabed: Seabed, patches: [Patch]) -> Bool {
   every patch in patches {
     every cell: Cell {
       if patch.square.has(cell) { patch.allows(cell, sounding_at(seabed, cell)) }
@@ -43,19 +44,10 @@ spec fn could_be(seabed: [List<Sounding>], patches: [Patch]) -> Bool {
   }
 }
 
-spec fn is_channel(
-  seabed: [List<Sounding>],
-  grid: Grid,
-  question: Question,
-  route: [Cell],
-) -> Bool {
+spec fn is_channel(seabed: Seabed, grid: Grid, question: Question, route: [Cell]) -> Bool {
   is_route(grid, question, route) and every cell in route {
     sounding_at(seabed, cell) is :depth(depth) and depth >= question.required
   }
-}
-
-spec fn sounding_at(seabed: [List<Sounding>], cell: Cell) -> Sounding {
-  seabed.get(cell.y)?.get(cell.x) else :unsurveyed
 }
 
 pub fn decide(chart: Chart, question: Question) -> Answer {

@@ -1,4 +1,5 @@
 // The geometry of a survey's grid. Cell 0,0 is at the top left.
+part proofs/grid
 
 pub const max_side = 2048
 pub const large_side = 64  // The side of the squares that a launch summarizes first.
@@ -102,6 +103,21 @@ pub fn Square.index_of(self, cell: Cell) -> Size {
   claim result < @area()
 
   (cell.y - @y) * @width + (cell.x - @x)
+}
+
+pub spec fn Square.cell_at(self, index: Int) -> Cell {
+  if not (0 <= index < @area()) { return Cell { x: -1, y: -1 } }
+  Cell { x: @x + index % @width, y: @y + index / @width }
+}
+
+pub spec fn Square.cells(self) -> [Cell] {
+  claim result.size == @area()
+  claim every i, cell in result { @has(cell) and @index_of(cell) == i }
+  claim every cell: Cell {
+    if @has(cell) { result[@index_of(cell)] == cell }
+  }
+
+  range_list(0, @area()).map(index => @cell_at(index))
 }
 
 // Returns the quarters, row by row. The left and top ones get the odd column and row, so a square

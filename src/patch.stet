@@ -2,7 +2,10 @@
 // cover its grid without overlapping.
 import server/store
 import ./grid { Cell, Grid, Square, large_side }
+import ./original { Seabed, are_summaries_of, is_summary_of, sounding_at, soundings_in }
 import ./summary as summaries { Depth, Sounding, Summary, Verdict }
+
+part proofs/patch
 
 // A piece doesn't agree with what the launch said earlier.
 pub data Contradiction {}
@@ -58,6 +61,12 @@ pub spec fn Patch.allows(self, cell: Cell, sounding: Sounding) -> Bool {
     :filled(cells) =>
       cells.get((cell.y - @square.y) * @square.width + cell.x - @square.x) == sounding
   }
+}
+
+// Returns whether everything that the patch holds is what an honest launch would have sent.
+pub spec fn Patch.is_true_of(self, seabed: Seabed) -> Bool {
+  is_summary_of(seabed, @square, @summary)
+    and if @detail is :filled(cells) { cells.value == soundings_in(seabed, @square) }
 }
 
 pub fn Patch.verdict(self, cell: Cell, required: Depth) -> Verdict {

@@ -1,6 +1,7 @@
 // What a launch says about a square before it sends the cells, and what follows from that.
 import splitmix
 import ./grid { Cell, Square }
+import ./original
 
 // A larger number is deeper. Ground that dries has a negative depth.
 pub type Depth = i32
@@ -52,7 +53,18 @@ pub fn Summary.only_sounding(self) -> Sounding? {
 
 // Summarizes a square's cells, which are listed row by row.
 pub fn of_cells(square: Square, cells: [Sounding]) -> Summary {
+  require cells.size == square.area()
+  claim never panics
   claim every sounding in cells { result.allows(sounding) }
+  claim if result.has_gaps { cells.has(:unsurveyed) }
+  claim if result.span is some(span) {
+    cells.has(:depth(span.shallowest)) and cells.has(:depth(span.deepest))
+  }
+
+  claim result.checksum
+    == range_list(0, cells.size)
+      .sum(i => original.checksum_of(square.cell_at(i), cells[i]))
+      .floor_mod(1 << 64)
 
   var summary = of_no_cells
   for i, sounding in cells {
@@ -66,6 +78,16 @@ pub fn of_cells(square: Square, cells: [Sounding]) -> Summary {
 // Summarizes a square from the summaries of its parts.
 pub fn of_parts(parts: [Summary]) -> Summary {
   claim every part in parts { result.includes(part) }
+  claim if result.has_gaps {
+    any part in parts { part.has_gaps }
+  }
+
+  claim if result.span is some(span) {
+    (any part in parts { part.span?.shallowest == span.shallowest })
+      and (any part in parts { part.span?.deepest == span.deepest })
+  }
+
+  claim result.checksum == parts.sum(part => Int(part.checksum)).floor_mod(1 << 64)
 
   var summary = of_no_cells
   for part in parts { summary = merge(summary, part) }
@@ -80,6 +102,8 @@ pub spec fn Summary.includes(self, part: Summary) -> Bool {
 }
 
 fn of_cell(cell: Cell, sounding: Sounding) -> Summary {
+  claim result.checksum == original.checksum_of(cell, sounding)
+
   :depth(depth) = sounding else return Summary { span: none, has_gaps: true, checksum: 0 }
 
   // No two keys mix to the same number, so one wrong depth always changes a square's checksum.

@@ -1,0 +1,43 @@
+// Lemmas for adding something up over a square's cells.
+part of grid
+
+proof fn cell_is_listed_once(square: Square, cell: Cell) {
+  claim square.cells().count_of(cell) == Int(square.has(cell))
+}
+
+proof fn cell_is_in_one_part(parts: [Square], cell: Cell) {
+  require are_apart(parts)
+  claim parts.flat_map(part => part.cells()).count_of(cell)
+    == Int(parts.any(part => part.has(cell)))
+  decreases parts.size
+
+  if parts.last() is some(last) {
+    cell_is_in_one_part(parts[..parts.size - 1], cell)
+    cell_is_listed_once(last, cell)
+  }
+}
+
+// Tiles have the same cells as the whole, in another order.
+pub proof fn tiles_add_up(whole: Square, parts: [Square], amount: fn(Cell) -> Int) {
+  require whole.is_tiled_by(parts)
+  claim parts.sum(part => part.cells().sum(amount)) == whole.cells().sum(amount)
+
+  joined = parts.flat_map(part => part.cells())
+  prove every cell in joined + whole.cells() {
+    joined.count_of(cell) == whole.cells().count_of(cell)
+  } by {
+    cell_is_in_one_part(parts, cell)
+    cell_is_listed_once(whole, cell)
+  }
+
+  permutation_sum(joined, whole.cells(), amount)
+  subtotals_add_up(parts, amount)
+}
+
+proof fn subtotals_add_up(parts: [Square], amount: fn(Cell) -> Int) {
+  claim parts.sum(part => part.cells().sum(amount))
+    == parts.flat_map(part => part.cells()).sum(amount)
+  decreases parts.size
+
+  if parts.size > 0 { subtotals_add_up(parts[..parts.size - 1], amount) }
+}

@@ -51,6 +51,18 @@ pub spec fn Patch.is_fresh(self) -> Bool {
   @detail is :filled(cells) and every kept in cells.value { kept == sounding }
 }
 
+// `near_row` relies on the size. The store's index relies on the span, and would never have a patch
+// requested without one.
+pub spec fn Patch.is_valid(self) -> Bool {
+  @square.width <= large_side
+    and @square.height <= large_side
+    and if @detail is :filled(cells) {
+      summaries.of_cells(@square, cells.value) == @summary
+    } else {
+      @summary.span is not none
+    }
+}
+
 pub fn Patch.is_filled(self) -> Bool { @detail is :filled(_) }
 
 // Returns whether one of the square's cells could have this sounding, for all that's known.

@@ -2,10 +2,12 @@
 import server/saved_state
 import server/store
 import ./answer { Question }
-import ./grid { Grid, Square }
+import ./grid { Cell, Grid, Square, are_apart }
 import ./patch as patches { Contradiction, Patch }
 import ./rejection { Rejection }
 import ./summary { Depth, Sounding, Summary }
+
+part valid, proofs/state
 
 const max_surveys = 32
 const max_open_questions = 64  // for each survey
@@ -66,6 +68,10 @@ pub State is saved_state.Stored {
       (key, earlier, _) => earlier?.is_filled() != true or not after.surveys.has(key.0),
     )
     tx.guard_rule("a depth that has arrived never changes", depths_are_fixed)
+
+    if not tx.skips_proof {
+      proved require if before.is_valid() { after.is_valid() }
+    }
   }
 }
 
@@ -90,6 +96,8 @@ pub fn State.snapshot(self, name: Name) -> (Survey, List<Patch>) {
 }
 
 pub fn State.drop(edit self, name: Name) {
+  claim if (old self).is_valid() { @is_valid() }
+
   if not @surveys.has(name) { fail Rejection.missing }
   @surveys.remove(name)
   _ = @patches.remove_range(:under(name))
@@ -99,14 +107,18 @@ pub fn State.drop(edit self, name: Name) {
 
 // Saves an undecided question, so that the upload works on it even after its asker has left.
 pub fn State.remember(edit self, name: Name, question: Question) {
-  edit survey = @surveys.get_to_edit(name) else fail Rejection.missing
+  claim if (old self).is_valid() { @is_valid() }
+
+  survey = @survey(name)
   if not question.fits(survey.grid) { fail Rejection.outside }
   if survey.questions.has(question) { return }
   if survey.questions.size >= max_open_questions { fail Rejection.full }
-  survey.questions.push(question)
+  @surveys.put(name, Survey { ..survey, questions: survey.questions + [question] })
 }
 
 pub fn State.forget(edit self, header: Header, question: Question) {
+  claim if (old self).is_valid() { @is_valid() }
+
   survey = @survey_of(header)
   @surveys.put(header.name, Survey {
     ..survey,
@@ -118,6 +130,8 @@ pub fn State.forget(edit self, header: Header, question: Question) {
 
 // Starts a survey, unless the launch is resuming one.
 pub fn State.announce(edit self, header: Header) {
+  claim if (old self).is_valid() { @is_valid() }
+
   if @surveys.get(header.name) is some(survey) {
     if not survey.has_header(header) { fail Rejection.exists }
     return
@@ -132,6 +146,8 @@ pub fn State.announce(edit self, header: Header) {
 // A launch that reconnects may briefly have two connections, which both get the same requests. So
 // a piece that's no longer needed is ignored.
 pub fn State.receive(edit self, header: Header, piece: Piece) -> Square? {
+  claim if (old self).is_valid() { @is_valid() }
+
   survey = @survey_of(header)
   match piece {
     :overview(parts) => {
@@ -139,19 +155,19 @@ pub fn State.receive(edit self, header: Header, piece: Piece) -> Square? {
         fail Rejection.contradiction
       }
 
-      if survey.pieces == 0 { @accept(header.name, large) }
+      if survey.pieces == 0 { @accept(header.name, proof_only(survey.grid.whole()), large) }
     }
     :quarters(square, parts) => {
       patch = try @patch(header.name, square)
       quarters = patch.split(parts) catch _ { return @refuse(header.name, patch) }
 
       // Only its cells can clear a disputed square, since its quarters could repeat the mistake.
-      if patch.detail is :summarized { @accept(header.name, quarters) }
+      if patch.detail is :summarized { @accept(header.name, proof_only(square), quarters) }
     }
     :cells(square, cells) => {
       patch = try @patch(header.name, square)
       filled = patch.filled_with(cells) catch _ { return @refuse(header.name, patch) }
-      if not patch.is_filled() { @accept(header.name, [filled]) }
+      if not patch.is_filled() { @accept(header.name, proof_only(square), [filled]) }
     }
   }
 
@@ -167,19 +183,34 @@ fn State.patch(self, name: Name, square: Square) -> Patch? {
 }
 
 // A square has the same key as its first quarter, so this replaces the patch that was refined.
-fn State.accept(edit self, name: Name, finer: [Patch]) {
-  edit survey = @surveys.get_to_edit(name) else panic("the caller found the survey")
+fn State.accept(edit self, name: Name, place: ProofOnly<Square>, finer: [Patch]) {
+  proved require place.is_tiled_by(finer.map(patch => patch.square))
+  claim @has_stored(old self, name, finer)
+  claim if (old self).is_valid() and (old self).has_place_for(name, place, finer) {
+    @is_valid()
+  } by {
+    storing_keeps_patches_in_place(old self, self, name, place, finer)
+    storing_keeps_patches_apart(old self, self, name, place, finer)
+    storing_keeps_grids_covered(old self, self, name, place, finer)
+  }
+
+  var survey = @surveys.get(name) else panic("the caller found the survey")
   survey.pieces += 1
   for patch in finer {
     if patch.is_filled() { survey.filled_cells += patch.square.area() }
     @patches.put(key_of(name, patch.square), patch)
   }
+
+  @surveys.put(name, survey)
 }
 
 fn State.refuse(edit self, name: Name, patch: Patch) -> Square {
+  proved require @patches.row(key_of(name, patch.square)) == patch
+  claim if (old self).is_valid() { @is_valid() }
+
   if patch.detail is :summarized {
-    edit survey = @surveys.get_to_edit(name) else panic("the caller found the survey")
-    survey.disputes += 1
+    survey = @surveys.get(name) else panic("the caller found the survey")
+    @surveys.put(name, Survey { ..survey, disputes: survey.disputes + 1 })
     @patches.put(key_of(name, patch.square), patch.disputed())
   }
 

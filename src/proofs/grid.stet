@@ -1,5 +1,17 @@
-// Lemmas for adding something up over a square's cells.
+// Lemmas about tiles, and about adding something up over a square's cells.
 part of grid
+
+pub proof fn a_tile_has_the_corner(whole: Square, parts: [Square]) {
+  require whole.is_tiled_by(parts)
+  claim any part in parts { part.x == whole.x and part.y == whole.y }
+
+  a_tile_has(whole, parts, Cell { x: whole.x, y: whole.y })
+}
+
+proof fn a_tile_has(whole: Square, parts: [Square], cell: Cell) {
+  require whole.is_tiled_by(parts), whole.has(cell)
+  claim any part in parts { part.has(cell) }
+}
 
 proof fn cell_is_listed_once(square: Square, cell: Cell) {
   claim square.cells().count_of(cell) == Int(square.has(cell))

@@ -1,0 +1,78 @@
+// Lemmas that show that each change keeps the state valid.
+part of state
+
+// Returns whether `finer` can take the place of a patch, or else of a grid that has none yet.
+spec fn State.has_place_for(self, name: Name, place: Square, finer: [Patch]) -> Bool {
+  place.is_tiled_by(finer.map(patch => patch.square))
+    and (every patch in finer { patch.is_valid() })
+    and @surveys.row(name) is some(survey)
+    and if survey.pieces == 0 {
+      place == survey.grid.whole()
+    } else {
+      @patches.row(key_of(name, place))?.square == place
+    }
+}
+
+// Returns whether this is `before` with `finer` put in it.
+spec fn State.has_stored(self, before: State, name: Name, finer: [Patch]) -> Bool {
+  (every patch in finer { @patches.row(key_of(name, patch.square)) == patch })
+    and (every key: PatchKey {
+      @patches.row(key) == before.patches.row(key)
+        or any patch in finer { key == key_of(name, patch.square) }
+    })
+    and (every other: Name {
+      other == name or @surveys.row(other) == before.surveys.row(other)
+    })
+    and before.surveys.row(name) is some(was)
+    and @surveys.row(name) is some(now)
+    and now.grid == was.grid
+    and now.pieces > 0
+}
+
+proof fn storing_keeps_patches_in_place(
+  before: State,
+  after: State,
+  name: Name,
+  place: Square,
+  finer: [Patch],
+) {
+  require before.is_valid(),
+    before.has_place_for(name, place, finer),
+    after.has_stored(before, name, finer)
+  claim after.patches_are_in_place()
+}
+
+proof fn storing_keeps_patches_apart(
+  before: State,
+  after: State,
+  name: Name,
+  place: Square,
+  finer: [Patch],
+) {
+  require before.is_valid(),
+    before.has_place_for(name, place, finer),
+    after.has_stored(before, name, finer)
+  claim after.patches_are_apart()
+
+  // The tile in the top left corner has the old patch's key, so that patch is gone.
+  grid.a_tile_has_the_corner(place, finer.map(patch => patch.square))
+}
+
+proof fn storing_keeps_grids_covered(
+  before: State,
+  after: State,
+  name: Name,
+  place: Square,
+  finer: [Patch],
+) {
+  require before.is_valid(),
+    before.has_place_for(name, place, finer),
+    after.has_stored(before, name, finer)
+  claim after.patches_cover_grids()
+
+  prove every key: PatchKey {
+    if key != key_of(name, place) and before.patches.row(key) is some(patch) {
+      after.patches.row(key) == patch
+    }
+  }
+}

@@ -1,0 +1,47 @@
+// What's true of every state that the server can reach. `State.rules` has each change prove that it
+// keeps this true, so none of it runs.
+part of state
+
+pub spec fn State.is_valid(self) -> Bool {
+  @patches_are_in_place() and @patches_are_apart() and @patches_cover_grids()
+}
+
+pub proof fn new_state_is_valid() { claim State.new().is_valid() }
+
+// Each patch is under its own key, and inside the grid of a survey whose overview has arrived.
+spec fn State.patches_are_in_place(self) -> Bool {
+  every key: PatchKey {
+    if @patches.row(key) is some(patch) {
+      key == key_of(key.0, patch.square)
+        and patch.is_valid()
+        and @surveys.row(key.0) is some(survey)
+        and survey.pieces > 0
+        and survey.grid.whole().contains(patch.square)
+    }
+  }
+}
+
+spec fn State.patches_are_apart(self) -> Bool {
+  every a: PatchKey, b: PatchKey {
+    if a != b
+        and a.0 == b.0
+        and @patches.row(a) is some(first)
+        and @patches.row(b) is some(second) {
+      not first.square.overlaps(second.square)
+    }
+  }
+}
+
+spec fn State.patches_cover_grids(self) -> Bool {
+  every name: Name, cell: Cell {
+    if @surveys.row(name) is some(survey) and survey.pieces > 0 and survey.grid.has(cell) {
+      @covers(name, cell)
+    }
+  }
+}
+
+spec fn State.covers(self, name: Name, cell: Cell) -> Bool {
+  any key: PatchKey {
+    key.0 == name and @patches.row(key) is some(patch) and patch.square.has(cell)
+  }
+}

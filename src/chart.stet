@@ -1,5 +1,5 @@
 // A verdict on every cell of a grid, for one required depth.
-import ./grid { Cell, Grid, Square }
+import ./grid { Cell, Grid, Square, are_apart }
 import ./patch { Patch }
 import ./summary { Depth, Verdict }
 
@@ -11,6 +11,11 @@ pub type Chart { pub readonly grid: Grid, rows: List<List<Verdict>> }
 pub fn Chart.of(grid: Grid, patches: [Patch], required: Depth) -> Chart {
   claim result.grid == grid
   claim result.rests_on(patches, required)
+
+  // Nothing that has arrived is left off the chart.
+  claim if are_apart(patches.map(patch => patch.square)) {
+    every patch in patches { result.shows(patch, required) }
+  }
 
   blank = List.filled(grid.width, Verdict.undecided)
   var chart = Chart { grid, rows: List.filled(grid.height, blank) }
@@ -30,6 +35,12 @@ pub spec fn Chart.rests_on(self, patches: [Patch], required: Depth) -> Bool {
   }
 }
 
+pub spec fn Chart.shows(self, patch: Patch, required: Depth) -> Bool {
+  every cell: Cell {
+    if patch.square.has(cell) { @at(cell) == patch.verdict(cell, required) }
+  }
+}
+
 // There's no water outside the grid.
 pub fn Chart.at(self, cell: Cell) -> Verdict {
   if @grid.has(cell) { @rows[cell.y][cell.x] } else { :blocked }
@@ -45,6 +56,7 @@ pub fn Chart.rule_out(edit self, square: Square) {
 
 fn Chart.paint(edit self, patch: Patch, required: Depth) {
   claim @grid == old @grid
+  claim @shows(patch, required)
   claim every cell: Cell {
     @at(cell) == (old self).at(cell)
       or (patch.square.has(cell) and @at(cell) == patch.verdict(cell, required))

@@ -96,11 +96,40 @@ pub fn Patch.verdict(self, cell: Cell, required: Depth) -> Verdict {
   }
 }
 
+// Returns whether the patches cover the grid without overlapping, in order of their top rows.
+pub spec fn are_laid_out(grid: Grid, patches: [Patch]) -> Bool {
+  grid.whole().is_tiled_by(patches.map(patch => patch.square))
+    and are_in_order(patches)
+    and every patch in patches { patch.is_valid() }
+}
+
+pub spec fn are_in_order(patches: [Patch]) -> Bool {
+  every j in 0..patches.size {
+    every i in 0..j { patches[i].square.y <= patches[j].square.y }
+  }
+}
+
 // Narrows patches, in order of their top rows, to those that start close enough to reach row y.
 pub fn near_row(patches: [Patch], y: Int) -> [Patch] {
+  claim every patch in result { patches.has(patch) }
+  claim if are_in_order(patches) {
+    (every patch in result { patch.square.y <= y }) and every patch in patches {
+      if patch.is_valid() and 0 <= y - patch.square.y < patch.square.height { result.has(patch) }
+    }
+  }
+
   first = patches.partition_point(patch => patch.square.y <= y - large_side)
   end = patches.partition_point(patch => patch.square.y <= y)
   patches[first..end]
+}
+
+pub fn covering(patches: [Patch], cell: Cell) -> Patch? {
+  claim if result is some(patch) { patches.has(patch) and patch.square.has(cell) }
+  claim every grid: Grid {
+    if are_laid_out(grid, patches) and grid.has(cell) { result is not none }
+  }
+
+  near_row(patches, cell.y).first_where(patch => patch.square.has(cell))
 }
 
 // Returns a patch for each of a grid's large squares.

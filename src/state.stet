@@ -92,7 +92,28 @@ pub fn State.survey_of(self, header: Header) -> Survey {
 
 // Returns a survey and its patches, in order of their top rows. The cells are shared, not copied.
 pub fn State.snapshot(self, name: Name) -> (Survey, List<Patch>) {
-  (@survey(name), @patches.all().under(name).values())
+  claim succeeds == @surveys.has(name)
+  claim if succeeds { @surveys.row(name) == result.0 and @has_just(name, result.1) }
+  claim if succeeds and @is_valid() and result.0.pieces > 0 {
+    patches.are_laid_out(result.0.grid, result.1)
+  }
+
+  survey = @survey(name)
+  rows = @patches.all().under(name).to_list()
+  found = rows.map(((_, patch)) => patch)
+  prove every i, patch in found { rows[i].0.0 == name and @patches.row(rows[i].0) == patch }
+  prove if @is_valid() {
+    every i, patch in found { rows[i].0 == key_of(name, patch.square) }
+  }
+
+  prove every j in 0..rows.size {
+    every i in 0..j { rows[i].0 < rows[j].0 }
+  }
+
+  prove if @is_valid() { patches.are_in_order(found) }
+  prove if @is_valid() { are_apart(found.map(patch => patch.square)) }
+  prove @has_just(name, found)
+  (survey, found)
 }
 
 pub fn State.drop(edit self, name: Name) {

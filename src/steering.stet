@@ -46,8 +46,7 @@ fn undecided_along(route: [Cell], chart: Chart, patches: [Patch]) -> List<Patch>
   var found = Map<Square, Patch>(), latest: Square? = none
   for cell in route {
     if chart.at(cell) is not :undecided or latest?.has(cell) == true { continue }
-    patch = patching.near_row(patches, cell.y).first_where(patch => patch.square.has(cell))
-      else panic("the patches cover the grid")
+    patch = patching.covering(patches, cell) else panic("the patches cover the grid")
     found[patch.square] = patch
     latest = patch.square
   }

@@ -45,3 +45,13 @@ spec fn State.covers(self, name: Name, cell: Cell) -> Bool {
     key.0 == name and @patches.row(key) is some(patch) and patch.square.has(cell)
   }
 }
+
+// Returns whether the list has all of a survey's patches, and no others.
+pub spec fn State.has_just(self, name: Name, listed: [Patch]) -> Bool {
+  (every key: PatchKey {
+    if key.0 == name and @patches.row(key) is some(patch) { listed.has(patch) }
+  })
+    and every patch in listed {
+      any key: PatchKey { key.0 == name and @patches.row(key) == patch }
+    }
+}

@@ -143,10 +143,13 @@ pub fn of_overview(grid: Grid, checksum: u64, parts: [Summary]) -> List<Patch> f
   pair_up(grid.large_squares(), parts)
 }
 
+pub spec fn Patch.matches_quarters(self, parts: [Summary]) -> Bool {
+  are_plausible(@square.quarters(), parts) and summaries.of_parts(parts) == @summary
+}
+
 // Returns the patches that replace this one, given the summaries of its quarters.
 pub fn Patch.split(self, parts: [Summary]) -> List<Patch> fails Contradiction {
-  claim succeeds
-    == (summaries.of_parts(parts) == @summary and are_plausible(@square.quarters(), parts))
+  claim succeeds == @matches_quarters(parts)
   claim if succeeds { are_made_of(result, @square.quarters(), parts) }
 
   // No quarter is shallower or deeper than the launch first said, or has a gap that it left out.
@@ -158,10 +161,13 @@ pub fn Patch.split(self, parts: [Summary]) -> List<Patch> fails Contradiction {
   pair_up(@square.quarters(), parts)
 }
 
+pub spec fn Patch.matches_cells(self, cells: [Sounding]) -> Bool {
+  cells.size == @square.area() and summaries.of_cells(@square, cells) == @summary
+}
+
 // Returns the patch that replaces this one, given its cells.
 pub fn Patch.filled_with(self, take cells: List<Sounding>) -> Patch fails Contradiction {
-  claim succeeds
-    == (cells.size == @square.area() and summaries.of_cells(@square, cells) == @summary)
+  claim succeeds == @matches_cells(cells)
   claim if succeeds { result.square == @square and result.summary == @summary }
   claim if succeeds { result.detail is :filled(kept) and kept.value == cells }
 
@@ -177,7 +183,20 @@ pub fn Patch.filled_with(self, take cells: List<Sounding>) -> Patch fails Contra
   Patch { ..self, detail: :filled(Frozen.of(cells)) }
 }
 
-pub fn Patch.disputed(self) -> Patch { Patch { ..self, detail: :disputed } }
+pub fn Patch.disputed(self) -> Patch {
+  claim result.square == @square and result.summary == @summary and result.detail is :disputed
+
+  Patch { ..self, detail: :disputed }
+}
+
+// Returns whether this patch may take over some of an earlier one's cells.
+pub spec fn Patch.can_follow(self, earlier: Patch) -> Bool {
+  match earlier.detail {
+    :summarized => earlier.square.contains(@square) and earlier.summary.includes(@summary)
+    :disputed => @square == earlier.square and @summary == earlier.summary and @is_filled()
+    :filled(_) => false
+  }
+}
 
 pub spec fn are_made_of(patches: [Patch], squares: [Square], parts: [Summary]) -> Bool {
   patches.map(patch => patch.square) == squares

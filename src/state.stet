@@ -5,7 +5,7 @@ import ./answer { Question }
 import ./grid { Cell, Grid, Square, are_apart }
 import ./patch as patches { Contradiction, Patch }
 import ./rejection { Rejection }
-import ./summary { Depth, Sounding, Summary }
+import ./summary as summaries { Depth, Sounding, Summary }
 
 part valid, proofs/state
 
@@ -69,8 +69,22 @@ pub State is saved_state.Stored {
     )
     tx.guard_rule("a depth that has arrived never changes", depths_are_fixed)
 
+    disputes_stand = after.patches.all_changes(before.patches, (key, earlier, later) => {
+      patch = earlier else return true
+      if patch.detail is not :disputed or not after.surveys.has(key.0) { return true }
+      later is some(next)
+        and next.is_filled()
+        and next.square == patch.square
+        and next.summary == patch.summary
+    })
+
+    tx.guard_rule("only its cells clear a disputed square", disputes_stand)
+
     if not tx.skips_proof {
       proved require if before.is_valid() { after.is_valid() }
+      proved require if before.is_valid() { after.only_refines(before) }
+      proved require if before.is_valid() { depths_are_fixed }
+      proved require if before.is_valid() { disputes_stand }
     }
   }
 }
@@ -117,7 +131,7 @@ pub fn State.snapshot(self, name: Name) -> (Survey, List<Patch>) {
 }
 
 pub fn State.drop(edit self, name: Name) {
-  claim if (old self).is_valid() { @is_valid() }
+  claim if (old self).is_valid() { @is_valid() and @only_refines(old self) }
 
   if not @surveys.has(name) { fail Rejection.missing }
   @surveys.remove(name)
@@ -128,7 +142,7 @@ pub fn State.drop(edit self, name: Name) {
 
 // Saves an undecided question, so that the upload works on it even after its asker has left.
 pub fn State.remember(edit self, name: Name, question: Question) {
-  claim if (old self).is_valid() { @is_valid() }
+  claim if (old self).is_valid() { @is_valid() and @only_refines(old self) }
 
   survey = @survey(name)
   if not question.fits(survey.grid) { fail Rejection.outside }
@@ -138,7 +152,7 @@ pub fn State.remember(edit self, name: Name, question: Question) {
 }
 
 pub fn State.forget(edit self, header: Header, question: Question) {
-  claim if (old self).is_valid() { @is_valid() }
+  claim if (old self).is_valid() { @is_valid() and @only_refines(old self) }
 
   survey = @survey_of(header)
   @surveys.put(header.name, Survey {
@@ -151,7 +165,7 @@ pub fn State.forget(edit self, header: Header, question: Question) {
 
 // Starts a survey, unless the launch is resuming one.
 pub fn State.announce(edit self, header: Header) {
-  claim if (old self).is_valid() { @is_valid() }
+  claim if (old self).is_valid() { @is_valid() and @only_refines(old self) }
 
   if @surveys.get(header.name) is some(survey) {
     if not survey.has_header(header) { fail Rejection.exists }
@@ -167,7 +181,35 @@ pub fn State.announce(edit self, header: Header) {
 // A launch that reconnects may briefly have two connections, which both get the same requests. So
 // a piece that's no longer needed is ignored.
 pub fn State.receive(edit self, header: Header, piece: Piece) -> Square? {
-  claim if (old self).is_valid() { @is_valid() }
+  claim if (old self).is_valid() { @is_valid() and @only_refines(old self) }
+  claim if fails { identical(self, old self) }
+
+  // A piece is refused exactly when it contradicts its square's summary.
+  claim if succeeds { result == (old self).contradicted_by(header.name, piece) }
+
+  // None of a refused piece is kept, and its summary is no longer relied on.
+  claim if succeeds and result is some(square) { @has_only_disputed(old self, header.name, square) }
+
+  // Only cells that match its summary clear a dispute.
+  claim every key: PatchKey {
+    if (old self).is_valid()
+        and (old @patches).row(key) is some(patch)
+        and patch.detail is :disputed
+        and @patches.row(key) != patch {
+      key.0 == header.name
+        and piece is :cells(square, cells)
+        and square == patch.square
+        and patch.matches_cells(cells)
+    }
+  }
+
+  // Cells that aren't refused are kept as they were sent, in their own square.
+  claim if succeeds
+      and result is none
+      and piece is :cells(square, cells)
+      and (old self).patch(header.name, square)?.is_filled() == false {
+    @patch(header.name, square)?.detail is some(:filled(kept)) and kept.value == cells
+  }
 
   survey = @survey_of(header)
   match piece {
@@ -195,6 +237,24 @@ pub fn State.receive(edit self, header: Header, piece: Piece) -> Square? {
   none
 }
 
+spec fn State.contradicted_by(self, name: Name, piece: Piece) -> Square? {
+  match piece {
+    :quarters(square, parts) if @patch(name, square)?.matches_quarters(parts) == false => square
+    :cells(square, cells) if @patch(name, square)?.matches_cells(cells) == false => square
+    else => none
+  }
+}
+
+spec fn State.has_only_disputed(self, before: State, name: Name, square: Square) -> Bool {
+  every key: PatchKey {
+    @patches.row(key) == match before.patches.row(key) {
+      some(patch) if key == key_of(name, square) and patch.detail is :summarized =>
+        some(patch.disputed())
+      unchanged => unchanged
+    }
+  }
+}
+
 fn key_of(name: Name, square: Square) -> PatchKey { (name, square.y, square.x) }
 
 // Returns none if the square has been split.
@@ -215,6 +275,12 @@ fn State.accept(edit self, name: Name, place: ProofOnly<Square>, finer: [Patch])
     storing_keeps_grids_covered(old self, self, name, place, finer)
   }
 
+  claim if (old self).is_valid() and (old self).has_place_for(name, place, finer) {
+    @only_refines(old self)
+  } by {
+    storing_only_refines(old self, self, name, place, finer)
+  }
+
   var survey = @surveys.get(name) else panic("the caller found the survey")
   survey.pieces += 1
   for patch in finer {
@@ -227,7 +293,7 @@ fn State.accept(edit self, name: Name, place: ProofOnly<Square>, finer: [Patch])
 
 fn State.refuse(edit self, name: Name, patch: Patch) -> Square {
   proved require @patches.row(key_of(name, patch.square)) == patch
-  claim if (old self).is_valid() { @is_valid() }
+  claim if (old self).is_valid() { @is_valid() and @only_refines(old self) }
 
   if patch.detail is :summarized {
     survey = @surveys.get(name) else panic("the caller found the survey")

@@ -1,5 +1,3 @@
-import ./summary as summaries
-
 const square: Square = Square { x: 0, y: 0, width: 2, height: 1 }
 const cells: List<Sounding> = [:depth(4), :depth(6)]
 const wrong_cells: List<Sounding> = [:depth(3), :depth(6)]
@@ -41,11 +39,11 @@ test "dropping a survey leaves alone one whose name starts the same way" {
   expect state.snapshot("bar").1.size == 1
 }
 
-// Returns whether `State.rules` allows this edit to a finished survey.
-fn is_allowed(make_edit: fn(edit State, Patch) fails Rejection) -> Bool {
+// Returns whether `State.rules` allows this edit, after the launch has sent these cells.
+fn is_allowed(sent: List<Sounding>, make_edit: fn(edit State, Patch) fails Rejection) -> Bool {
   (fresh, header) = after_overview()
   var before = fresh
-  expect before.receive(header, :cells(square, cells)) is none
+  expect (before.receive(header, :cells(square, sent)) is none) == (sent == cells)
 
   var after = copy before, tx = saved_state.fake_tx("", Moment.epoch())
   make_edit(edit after, before.snapshot("bar").1[0])
@@ -55,7 +53,19 @@ fn is_allowed(make_edit: fn(edit State, Patch) fails Rejection) -> Bool {
 
 test "cells that have arrived can only go along with their survey" {
   key = key_of("bar", square)
-  expect not is_allowed((state, patch) => state.patches.put(key, patch.disputed()))
-  expect not is_allowed((state, _) => state.patches.remove(key))
-  expect is_allowed((state, _) => state.drop("bar"))
+  expect not is_allowed(cells, (state, patch) => state.patches.put(key, patch.disputed()))
+  expect not is_allowed(cells, (state, _) => state.patches.remove(key))
+  expect is_allowed(cells, (state, _) => state.drop("bar"))
+}
+
+test "a disputed square can only be filled under the same summary, or dropped" {
+  key = key_of("bar", square)
+  summarized = Patch(square, summaries.of_cells(square, cells))
+  filled = summarized.filled_with(cells)
+  revised = Patch(square, summaries.of_cells(square, wrong_cells)).filled_with(wrong_cells)
+  expect not is_allowed(wrong_cells, (state, _) => state.patches.put(key, summarized))
+  expect not is_allowed(wrong_cells, (state, _) => state.patches.put(key, revised))
+  expect not is_allowed(wrong_cells, (state, _) => state.patches.remove(key))
+  expect is_allowed(wrong_cells, (state, _) => state.patches.put(key, filled))
+  expect is_allowed(wrong_cells, (state, _) => state.drop("bar"))
 }

@@ -55,3 +55,25 @@ pub spec fn State.has_just(self, name: Name, listed: [Patch]) -> Bool {
       any key: PatchKey { key.0 == name and @patches.row(key) == patch }
     }
 }
+
+// Returns whether a change has only added detail, to the surveys that it didn't drop.
+pub spec fn State.only_refines(self, before: State) -> Bool {
+  (every name: Name {
+    if before.surveys.row(name) is some(was) and @surveys.row(name) is some(now) {
+      now.grid == was.grid and now.checksum == was.checksum and now.pieces >= was.pieces
+    }
+  })
+    and (every key: PatchKey {
+      if before.patches.row(key) is not none and @surveys.row(key.0) is not none {
+        @patches.row(key) is not none
+      }
+    })
+    and (every a: PatchKey, b: PatchKey {
+      if a.0 == b.0
+          and before.patches.row(a) is some(earlier)
+          and @patches.row(b) is some(later)
+          and later.square.overlaps(earlier.square) {
+        later == earlier or later.can_follow(earlier)
+      }
+    })
+}

@@ -9,7 +9,9 @@ spec fn State.has_place_for(self, name: Name, place: Square, finer: [Patch]) -> 
     and if survey.pieces == 0 {
       place == survey.grid.whole()
     } else {
-      @patches.row(key_of(name, place))?.square == place
+      @patches.row(key_of(name, place)) is some(earlier)
+        and earlier.square == place
+        and every patch in finer { patch.can_follow(earlier) }
     }
 }
 
@@ -26,7 +28,8 @@ spec fn State.has_stored(self, before: State, name: Name, finer: [Patch]) -> Boo
     and before.surveys.row(name) is some(was)
     and @surveys.row(name) is some(now)
     and now.grid == was.grid
-    and now.pieces > 0
+    and now.checksum == was.checksum
+    and now.pieces > was.pieces
 }
 
 proof fn storing_keeps_patches_in_place(
@@ -75,4 +78,17 @@ proof fn storing_keeps_grids_covered(
       after.patches.row(key) == patch
     }
   }
+}
+
+proof fn storing_only_refines(
+  before: State,
+  after: State,
+  name: Name,
+  place: Square,
+  finer: [Patch],
+) {
+  require before.is_valid(),
+    before.has_place_for(name, place, finer),
+    after.has_stored(before, name, finer)
+  claim after.only_refines(before)
 }

@@ -7,7 +7,7 @@ import ./patch as patches { Contradiction, Patch }
 import ./rejection { Rejection }
 import ./summary as summaries { Depth, Sounding, Summary }
 
-part valid, proofs/state
+part valid, proofs/count, proofs/state
 
 const max_surveys = 32
 const max_open_questions = 64  // for each survey
@@ -110,6 +110,14 @@ pub fn State.snapshot(self, name: Name) -> (Survey, List<Patch>) {
   claim if succeeds { @surveys.row(name) == result.0 and @has_just(name, result.1) }
   claim if succeeds and @is_valid() and result.0.pieces > 0 {
     patches.are_laid_out(result.0.grid, result.1)
+  }
+
+  // A survey counts as complete exactly when the cells of every patch have arrived.
+  claim if succeeds and @is_valid() {
+    result.0.is_complete()
+      == (result.0.pieces > 0 and every patch in result.1 { patch.is_filled() })
+  } by {
+    complete_when_all_filled(self, name, result.0)
   }
 
   survey = @survey(name)
@@ -273,6 +281,7 @@ fn State.accept(edit self, name: Name, place: ProofOnly<Square>, finer: [Patch])
     storing_keeps_patches_in_place(old self, self, name, place, finer)
     storing_keeps_patches_apart(old self, self, name, place, finer)
     storing_keeps_grids_covered(old self, self, name, place, finer)
+    storing_adds_to_count(old self, self, name, place, finer)
   }
 
   claim if (old self).is_valid() and (old self).has_place_for(name, place, finer) {

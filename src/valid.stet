@@ -3,7 +3,10 @@
 part of state
 
 pub spec fn State.is_valid(self) -> Bool {
-  @patches_are_in_place() and @patches_are_apart() and @patches_cover_grids()
+  @patches_are_in_place()
+    and @patches_are_apart()
+    and @patches_cover_grids()
+    and @counts_are_right()
 }
 
 pub proof fn new_state_is_valid() { claim State.new().is_valid() }
@@ -43,6 +46,27 @@ spec fn State.patches_cover_grids(self) -> Bool {
 spec fn State.covers(self, name: Name, cell: Cell) -> Bool {
   any key: PatchKey {
     key.0 == name and @patches.row(key) is some(patch) and patch.square.has(cell)
+  }
+}
+
+spec fn State.counts_are_right(self) -> Bool {
+  every name: Name {
+    if @surveys.row(name) is some(survey) { survey.filled_cells == @arrived_in(name, survey.grid) }
+  }
+}
+
+spec fn State.arrived_in(self, name: Name, grid: Grid) -> Int {
+  opaque
+
+  grid.whole().cells().count(cell => @has_arrived(name, cell))
+}
+
+spec fn State.has_arrived(self, name: Name, cell: Cell) -> Bool {
+  any key: PatchKey {
+    key.0 == name
+      and @patches.row(key) is some(patch)
+      and patch.square.has(cell)
+      and patch.is_filled()
   }
 }
 

@@ -53,3 +53,17 @@ proof fn subtotals_add_up(parts: [Square], amount: fn(Cell) -> Int) {
 
   if parts.size > 0 { subtotals_add_up(parts[..parts.size - 1], amount) }
 }
+
+pub proof fn part_has_its_area(whole: Square, part: Square) {
+  require whole.contains(part)
+  claim whole.cells().count(cell => part.has(cell)) == part.area()
+
+  inside = whole.cells().filter(cell => part.has(cell))
+  prove every cell in inside + part.cells() {
+    inside.count_of(cell) == part.cells().count_of(cell)
+  } by {
+    cell_is_listed_once(whole, cell)
+  }
+
+  permutation_size(inside, part.cells())
+}

@@ -30,6 +30,7 @@ spec fn State.has_stored(self, before: State, name: Name, finer: [Patch]) -> Boo
     and now.grid == was.grid
     and now.checksum == was.checksum
     and now.pieces > was.pieces
+    and now.filled_cells == was.filled_cells + filled_area(finer)
 }
 
 proof fn storing_keeps_patches_in_place(

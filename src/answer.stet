@@ -36,7 +36,7 @@ pub fn of(grid: Grid, patches: [Patch], question: Question) -> Answer {
 }
 
 // Returns whether a seabed, given as its rows, agrees with everything that has arrived.
-spec fn could_be(seabed: Seabed, patches: [Patch]) -> Bool {
+pub spec fn could_be(seabed: Seabed, patches: [Patch]) -> Bool {
   every patch in patches {
     every cell: Cell {
       if patch.square.has(cell) { patch.allows(cell, sounding_at(seabed, cell)) }

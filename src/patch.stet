@@ -1,7 +1,7 @@
 // What the server knows about one square, and the only ways for that to grow. A survey's patches
 // cover its grid without overlapping.
 import server/store
-import ./grid { Cell, Grid, Square, large_side }
+import ./grid { Cell, Grid, Offset, Square, large_side }
 import ./original { Seabed, are_summaries_of, is_summary_of, sounding_at, soundings_in }
 import ./summary as summaries { Depth, Sounding, Summary, Verdict }
 
@@ -110,7 +110,7 @@ pub spec fn are_in_order(patches: [Patch]) -> Bool {
 }
 
 // Narrows patches, in order of their top rows, to those that start close enough to reach row y.
-pub fn near_row(patches: [Patch], y: Int) -> [Patch] {
+pub inline fn near_row(patches: [Patch], y: Offset) -> [Patch] {
   claim every patch in result { patches.has(patch) }
   claim if are_in_order(patches) {
     (every patch in result { patch.square.y <= y }) and every patch in patches {

@@ -2,12 +2,14 @@
 import server/saved_state
 import server/store
 import ./answer { Question }
+import ./export
 import ./grid { Cell, Grid, Square, are_apart }
+import ./original { Seabed }
 import ./patch as patches { Contradiction, Patch }
 import ./rejection { Rejection }
 import ./summary as summaries { Depth, Sounding, Summary }
 
-part valid, proofs/count, proofs/state
+part honest, valid, proofs/count, proofs/state
 
 const max_surveys = 32
 const max_open_questions = 64  // for each survey
@@ -217,6 +219,27 @@ pub fn State.receive(edit self, header: Header, piece: Piece) -> Square? {
       and piece is :cells(square, cells)
       and (old self).patch(header.name, square)?.is_filled() == false {
     @patch(header.name, square)?.detail is some(:filled(kept)) and kept.value == cells
+  }
+
+  // A survey stays true of the launch's seabed, unless a false piece gets past the checks.
+  claim every seabed: Seabed, name: Name {
+    if succeeds
+        and (old self).is_true_of(seabed, name)
+        and (name != header.name or result is not none or piece.is_true_of(seabed, header.grid)) {
+      @is_true_of(seabed, name)
+    }
+  }
+
+  // An honest launch's piece is never refused.
+  claim every seabed: Seabed {
+    if (old @surveys).row(header.name)?.has_header(header) == true
+        and (old self).is_true_of(seabed, header.name)
+        and header.is_true_of(seabed)
+        and piece.is_true_of(seabed, header.grid) {
+      succeeds and result is none
+    }
+  } by {
+    true_piece_passes(seabed, old self, header, piece)
   }
 
   survey = @survey_of(header)

@@ -8,7 +8,7 @@ pub proof fn a_tile_has_the_corner(whole: Square, parts: [Square]) {
   a_tile_has(whole, parts, Cell { x: whole.x, y: whole.y })
 }
 
-proof fn a_tile_has(whole: Square, parts: [Square], cell: Cell) {
+pub proof fn a_tile_has(whole: Square, parts: [Square], cell: Cell) {
   require whole.is_tiled_by(parts), whole.has(cell)
   claim any part in parts { part.has(cell) }
 }

@@ -55,3 +55,18 @@ proof fn true_summaries_are_plausible(seabed: Seabed, squares: [Square], parts: 
     true_summary_is_plausible(seabed, square, parts[i])
   }
 }
+
+// A flat square's cells are never sent, but are the launch's all the same.
+proof fn fresh_patch_is_true(seabed: Seabed, patch: Patch) {
+  about patch.is_true_of(seabed)
+  claim if patch.is_fresh() and is_summary_of(seabed, patch.square, patch.summary) {
+    patch.is_true_of(seabed)
+  }
+}
+
+pub proof fn true_patch_allows_the_original(seabed: Seabed, patch: Patch) {
+  require patch.is_true_of(seabed)
+  claim every cell: Cell {
+    if patch.square.has(cell) { patch.allows(cell, sounding_at(seabed, cell)) }
+  }
+}

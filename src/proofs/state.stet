@@ -93,3 +93,23 @@ proof fn storing_only_refines(
     after.has_stored(before, name, finer)
   claim after.only_refines(before)
 }
+
+proof fn true_piece_passes(seabed: Seabed, state: State, header: Header, piece: Piece) {
+  require state.is_true_of(seabed, header.name), header.is_true_of(seabed)
+  require piece.is_true_of(seabed, header.grid)
+  claim state.contradicted_by(header.name, piece) is none
+  claim if piece is :overview(parts) {
+    patches.of_overview(header.grid, header.checksum, parts) succeeds
+  }
+
+  match piece {
+    :overview(parts) =>
+      patches.true_overview_is_accepted(seabed, header.grid, header.checksum, parts)
+    :quarters(square, parts) => if state.patch(header.name, square) is some(patch) {
+      patches.true_quarters_are_accepted(seabed, patch, parts)
+    }
+    :cells(square, cells) => if state.patch(header.name, square) is some(patch) {
+      patches.true_cells_are_accepted(seabed, patch, cells)
+    }
+  }
+}

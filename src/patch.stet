@@ -89,6 +89,10 @@ pub fn Patch.verdict(self, cell: Cell, required: Depth) -> Verdict {
     }
   }
 
+  claim (result is :undecided)
+    == (@detail is :disputed
+      or (@detail is :summarized and @summary.verdict(required) is :undecided))
+
   match @detail {
     :summarized => @summary.verdict(required)
     :disputed => :undecided

@@ -142,6 +142,10 @@ pub fn State.snapshot(self, name: Name) -> (Survey, List<Patch>) {
 
 pub fn State.drop(edit self, name: Name) {
   claim if (old self).is_valid() { @is_valid() and @only_refines(old self) }
+  claim succeeds == (old @surveys).has(name) and not @surveys.has(name)
+  claim every key: PatchKey {
+    key.0 == name or @patches.row(key) == (old @patches).row(key)
+  }
 
   if not @surveys.has(name) { fail Rejection.missing }
   @surveys.remove(name)
@@ -153,6 +157,8 @@ pub fn State.drop(edit self, name: Name) {
 // Saves an undecided question, so that the upload works on it even after its asker has left.
 pub fn State.remember(edit self, name: Name, question: Question) {
   claim if (old self).is_valid() { @is_valid() and @only_refines(old self) }
+  claim identical(@patches, old @patches)
+  claim if succeeds { @surveys.row(name)?.questions.has(question) == true }
 
   survey = @survey(name)
   if not question.fits(survey.grid) { fail Rejection.outside }
@@ -163,6 +169,8 @@ pub fn State.remember(edit self, name: Name, question: Question) {
 
 pub fn State.forget(edit self, header: Header, question: Question) {
   claim if (old self).is_valid() { @is_valid() and @only_refines(old self) }
+  claim identical(@patches, old @patches)
+  claim if succeeds { @surveys.row(header.name)?.questions.has(question) == false }
 
   survey = @survey_of(header)
   @surveys.put(header.name, Survey {
@@ -176,6 +184,14 @@ pub fn State.forget(edit self, header: Header, question: Question) {
 // Starts a survey, unless the launch is resuming one.
 pub fn State.announce(edit self, header: Header) {
   claim if (old self).is_valid() { @is_valid() and @only_refines(old self) }
+  claim identical(@patches, old @patches)
+  claim if succeeds { @surveys.row(header.name)?.has_header(header) == true }
+
+  // A launch can always resume its own grid, and that loses nothing.
+  claim if (old @surveys).row(header.name) is some(survey) {
+    identical(self, old self)
+      and succeeds == (survey.grid == header.grid and survey.checksum == header.checksum)
+  }
 
   if @surveys.get(header.name) is some(survey) {
     if not survey.has_header(header) { fail Rejection.exists }

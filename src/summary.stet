@@ -40,6 +40,11 @@ pub fn Summary.verdict(self, required: Depth) -> Verdict {
     }
   }
 
+  // It's only undecided if the square could hold both kinds of cell.
+  claim if result is :undecided {
+    @span is some(span) and span.deepest >= required and (@has_gaps or span.shallowest < required)
+  }
+
   span = @span else return :blocked
   if span.deepest < required { return :blocked }
   if span.shallowest >= required and not @has_gaps { :deep } else { :undecided }

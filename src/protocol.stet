@@ -27,6 +27,15 @@ fn parse_checksum(word: Str) -> u64? {
 
 // Parses the launch's reply to a request, which has a word for each square or cell.
 pub fn parse_piece(grid: Grid, request: Request, line: Str) -> Piece? {
+  // Cells are read exactly as they were written, and belong to the square that was requested.
+  claim every sent: List<Sounding> {
+    if request is :cells(square)
+        and sent.size == square.area()
+        and line.word_list() == sent.map(sounding => spelling(sounding)) {
+      result is some(:cells(place, cells)) and place == square and cells == sent
+    }
+  }
+
   match request {
     :overview => :overview(try parse_words(line, grid.large_squares().size, parse_summary))
     :quarters(square) =>
@@ -36,10 +45,12 @@ pub fn parse_piece(grid: Grid, request: Request, line: Str) -> Piece? {
 }
 
 fn parse_words<T: Owned>(line: Str, count: Size, parse: fn(Str) -> T?) -> List<T>? {
+  words = line.words().list()
+  if words.size != count { return none }
   var items = List<T>()
-  for word in line.words() { items.push(try parse(word)) }
+  for word in words { items.push(try parse(word)) }
 
-  if items.size == count { items } else { none }
+  items
 }
 
 // Reads "12..40/CHECKSUM", "12..40?/CHECKSUM" if there are gaps, or "?/CHECKSUM" if that's all.
@@ -55,7 +66,15 @@ fn parse_summary(word: Str) -> Summary? {
   Summary { span: Span { shallowest, deepest }, has_gaps: depths.ends_with("?"), checksum }
 }
 
+spec fn spelling(sounding: Sounding) -> [u8] {
+  if sounding is :depth(depth) { signed_decimal(depth) } else { ['?'] }
+}
+
 fn parse_sounding(word: Str) -> Sounding? {
+  claim every sounding: Sounding {
+    if word.bytes == spelling(sounding) { result == sounding }
+  }
+
   if word == "?" { :unsurveyed } else { :depth(try parse_depth(word)) }
 }
 
@@ -117,5 +136,7 @@ fn cells_line(first_word: Str, cells: [Cell]) -> Text {
 }
 
 pub fn row_line(soundings: [Sounding]) -> Text {
+  claim result.bytes == soundings.map(sounding => spelling(sounding)).join(" ")
+
   soundings.map(sounding => if sounding is :depth(depth) { "{depth}" } else { "?" }).join(" ")
 }

@@ -207,6 +207,26 @@ test "a launch can't use staff's commands, nor staff a launch's" {
   })
 }
 
+// A reply that depended on the survey, or that named a token, would differ from these.
+test "a stranger learns nothing of the surveys or the tokens, and can't drop anything" {
+  with_server(() => {
+    seabed = Seabed.parse("4 5 6")
+    expect finish("launch", seabed, begin("launch", seabed)) == "DONE"
+    name = each("bar", "other")
+    (greeting, error) = each(
+      ("", "ERR bad\n"),
+      ("STAFF\n", "ERR bad\n"),
+      ("STAFF {staff_token}x\n", "ERR denied\n"),
+      ("STAFF {staff_token.first_bytes(staff_token.size - 1)}\n", "ERR denied\n"),
+    )
+    reply = write_bytes("stranger", "{greeting}GRID {name}\nDROP {name}\n", 10s)
+    expect reply.bytes() == error and reply.is_closed()
+
+    sign_in_staff("ann")
+    expect_grid("ann", seabed)
+  })
+}
+
 // ## Questions
 
 // Returns the words for the cells of a row, from the left edge.

@@ -29,6 +29,9 @@ pub fn handle_connection(edit connection: listener.Connection, credentials: Cred
 }
 
 fn converse(edit connection: listener.Connection, credentials: Credentials) {
+  claim before staff.serve(_) { Credentials.sign_in returned :staff }
+  claim before upload.pull(_, _) { Credentials.sign_in returned :launch }
+
   connection.mark_idle()
   greeting = connection.read_line(protocol.max_command_size).utf8_lossy()
   role = credentials.sign_in(connection.socket, greeting)

@@ -1,4 +1,7 @@
+import random
 import ./grid { Square }
+import ./model
+import ./protocol
 
 // Charts a picture in which `.` is deep, `#` is blocked and `?` is undecided.
 fn chart_of(rows: [Str]) -> Chart {
@@ -69,4 +72,27 @@ test "the check refuses a route with a jump, a diagonal, a wrong end or a cell o
   )
   route = cells.map(((x, y)) => Cell { x, y })
   expect not check_route(Grid { width: 2, height: 2 }, question, route)
+}
+
+fn expect_as_in_model(rows: [Text], from: Cell, to: Cell) {
+  found = decide(chart_of(rows.map(row => row[..])), Question { required: 5, from, to })
+  picture = rows.map(row => copy row.bytes)
+  model.expect_answer(picture, (from.x, from.y), (to.x, to.y), protocol.answer_line(found))
+}
+
+test "every chart of nine cells gets the model's answer" {
+  set_time_limit(120s)
+  for number in 0..3.pow(9) {
+    marks = List.filled_by(9, i => [".", "#", "?"][number / 3.pow(i) % 3])
+    rows = List.filled_by(3, y => marks[y * 3..y * 3 + 3].join(""))
+    expect_as_in_model(rows, Cell { x: 0, y: 0 }, Cell { x: 2, y: 1 })
+  }
+}
+
+test "an open route through a maze is a shortest one" (seed: u64) {
+  var rng = random.new(seed)
+  rows =
+    List.filled_by(12, _ => List.filled_by(12, _ => ["#", "?", "."][min(rng.below(8), 2)]).join(""))
+  ends = List.filled_by(2, _ => Cell { x: rng.below(12), y: rng.below(12) })
+  expect_as_in_model(rows, ends[0], ends[1])
 }

@@ -1,7 +1,9 @@
 // These tests run the real main on a simulated network, disk and clock.
+import random
 import tasks
 import server/scenarios { checkpoint, close, power_loss, send_sigterm, start, wait, write_bytes }
 import ./launch/seabed { Seabed }
+import ./model { Ask, Model }
 
 with scenarios
 
@@ -507,5 +509,167 @@ test "whatever fails, a confirmed piece is kept and the upload can be finished" 
     start([])
     sign_in_staff("bo")
     expect_grid("bo", small_bar())
+  })
+}
+
+// ## Generated uploads
+
+// Grids are thin unless they're a block, so that they can have many large squares and few cells.
+table Shape | max_width: Int | max_height: Int {
+  small     | 20             | 20
+  wide      | 700            | 6
+  tall      | 6              | 700
+  block     | 140            | 140
+}
+
+type Step = ask | honest_round | false_piece | cut_link | power_cut
+type Steps = List<Step> where it.size <= 14
+
+// The seabed has ten levels, at any depths. Its open water has the deeper five, and it's crossed by
+// banks, each of which is flat or unsurveyed.
+fn generate_seabed(edit rng: random.Rng, shape: Shape, levels: [i32]) -> Seabed {
+  width = 1 + max(rng.below(shape.max_width), rng.below(shape.max_width))
+  height = 1 + max(rng.below(shape.max_height), rng.below(shape.max_height))
+  var seabed = Seabed.filled_by(width, height, (_, _) => levels[5 + rng.below(5)])
+  for _ in 0..rng.below(8) {
+    depth: i32? = levels.get(rng.below(12))
+    (left, top) = (rng.below(width), rng.below(height))
+    (right, bottom) = (left + (1 << rng.below(8)), top + (1 << rng.below(8)))
+    for y in top..min(bottom, height) {
+      for x in left..min(right, width) { seabed.depths[y * width + x] = depth }
+    }
+  }
+
+  seabed
+}
+
+data Upload {
+  model: Model,
+  rng: random.Rng,
+  levels: List<i32>,
+  said: Text = "",  // the server's latest line to the launch
+  connections: Int = 0,
+  restarts: Int = 0,
+}
+
+fn Upload.launch(self) -> Text { "launch-{@connections}" }
+
+fn Upload.staff(self) -> Text { "ann-{@restarts}" }
+
+fn Upload.hear(edit self, line: Str) {
+  @model.expect_round(line)
+  @said = line
+}
+
+fn Upload.reconnect(edit self) {
+  @connections += 1
+  @model.reconnect()
+  @hear(announce(@launch(), @model.seabed.header("bar")))
+}
+
+fn Upload.requests(self) -> List<Text> {
+  (@said.strip_prefix("NEED ") else "").words().map(word => copy word)
+}
+
+fn Upload.true_piece(edit self, request: Str) -> Text {
+  @model.accept(request)
+  @model.seabed.piece(request) else panic("not a request: {request}")
+}
+
+// Returns the piece that a seabed with one different cell would give.
+fn Upload.false_piece(edit self, request: Str) -> Text {
+  (x, y) = @rng.choice(@model.area_of(request).points()) else panic("an empty square")
+  others = (@levels.map(level => some(level)) + [none]).filter(
+    other => other != @model.seabed.depth_at(x, y)
+  )
+  wrong = @model.seabed.with_depth(x, y, others[@rng.below(others.size)])
+  wrong.piece(request) else panic("not a request: {request}")
+}
+
+fn Upload.send_round(edit self) {
+  pieces = @requests().map(request => @true_piece(request))
+  @hear(send(@launch(), pieces.join("\n")))
+}
+
+fn Upload.send_false_round(edit self) {
+  requests = @requests()
+  chosen = requests[@rng.below(requests.size)]
+  pieces = requests.map(request => if request == chosen {
+    @false_piece(request)
+  } else {
+    @true_piece(request)
+  })
+
+  reply = send(@launch(), pieces.join("\n"))
+  if chosen == "overview" {
+    expect reply == "ERR contradiction"
+    return @reconnect()
+  }
+
+  @model.refuse(chosen)
+  (refusal, rest) = reply.cut('\n')
+  expect refusal.strip_prefix("REFUSED ") == chosen.cut(':').1
+  @hear(rest else "")
+}
+
+// The link drops partway through a round, and partway through a piece.
+fn Upload.cut_link(edit self) {
+  requests = @requests()
+  whole = @rng.below(requests.size)
+  sent = requests[..whole].map(request => "{@true_piece(request)}\n").join("")
+  torn = @model.seabed.piece(requests[whole]) else panic("not a request")
+  _ = write_bytes(@launch(), sent + torn.first_bytes(@rng.below(torn.size + 1)), 1s)
+  close(@launch())
+  @reconnect()
+}
+
+fn Upload.take_step(edit self, step: Step) {
+  match step {
+    :ask => {
+      ends =
+        List.filled_by(2, _ => (@rng.below(@model.seabed.width), @rng.below(@model.seabed.height)))
+      @model.ask(Ask { required: @levels[@rng.below(10)], from: ends[0], to: ends[1] })
+    }
+    :power_cut => {
+      power_loss()
+      start([])
+      @restarts += 1
+      sign_in_staff(@staff())
+      @reconnect()
+    }
+    _ if @requests().is_empty() => @reconnect()
+    :honest_round => @send_round()
+    :false_piece => @send_false_round()
+    :cut_link => @cut_link()
+  }
+
+  @expect_answers()
+}
+
+fn Upload.expect_answers(self) {
+  expect send(@staff(), "SURVEYS") == @model.listing()
+  for ask in @model.asked { @model.expect_answer_to(ask, send(@staff(), ask.line())) }
+}
+
+test "through questions, false pieces and interruptions, the server agrees with a model" (
+  shape: Shape,
+  depths: [i32; 10],
+  seed: u64,
+  steps: Steps,
+) {
+  set_time_limit(120s)
+  with_server(() => {
+    levels = depths.sorted()
+    var rng = random.new(seed)
+    seabed = generate_seabed(edit rng, shape, levels)
+    var upload = Upload { model: Model(seabed), rng, levels }
+    sign_in_staff(upload.staff())
+    upload.reconnect()
+    upload.take_step(:ask)
+    for step in steps { upload.take_step(step) }
+
+    while upload.said != "DONE" { upload.take_step(:honest_round) }
+
+    expect_grid(upload.staff(), seabed)
   })
 }

@@ -1,7 +1,10 @@
 // A slow model of what the server should know and say during an upload. It works from the real
 // depths and the protocol's lines, and shares no code with the server.
+import ./launch/seabed { Seabed }
 
 pub type Point = (Int, Int)
+
+// ## Answers
 
 // A picture in which `.` is deep, `#` is blocked and `?` is undecided.
 type Picture = List<List<u8>>
@@ -50,4 +53,151 @@ pub fn expect_answer(picture: Picture, from: Point, to: Point, line: Str) {
   } else {
     expect line == "UNDECIDED"
   }
+}
+
+// ## Uploads
+
+pub data Ask { required: i32, from: Point, to: Point }
+
+pub fn Ask.line(self) -> Text { "ASK bar {@required} {@from.0},{@from.1} {@to.0},{@to.1}" }
+
+pub data Area { x: Int, y: Int, width: Int, height: Int }
+
+pub fn Area.points(self) -> List<Point> {
+  List.filled_by(@width * @height, i => (@x + i % @width, @y + i / @width))
+}
+
+type Status = summarized | disputed | filled
+
+data Known { area: Area, status: Status }
+
+pub type Model {
+  pub readonly seabed: Seabed,
+  known: List<Known> = [],
+  refused: List<Area> = [],  // since the launch last connected
+  pub readonly asked: List<Ask> = [],
+}
+
+pub fn Model.new(seabed: Seabed) -> Model { Model { seabed } }
+
+pub fn Model.area_of(self, request: Str) -> Area {
+  place = request.cut(':').1
+    else return Area { x: 0, y: 0, width: @seabed.width, height: @seabed.height }
+  [x, y, width, height] = numbers_in(place) else panic("not a square: {place}")
+  Area { x, y, width, height }
+}
+
+fn Model.depths_in(self, area: Area) -> List<i32?> {
+  area.points().map(((x, y)) => @seabed.depth_at(x, y))
+}
+
+pub fn Model.reconnect(edit self) { @refused.clear() }
+
+pub fn Model.ask(edit self, ask: Ask) { @asked.push_unique(ask) }
+
+pub fn Model.accept(edit self, request: Str) {
+  area = @area_of(request)
+  @known.retain(known => known.area != area)
+  match request.cut(':').0 {
+    "overview" => @summarize(area, 64, 64)
+    "quarters" => @summarize(area, area.width.ceil_div(2), area.height.ceil_div(2))
+    else => @known.push(Known { area, status: :filled })
+  }
+}
+
+fn Model.summarize(edit self, whole: Area, width: Int, height: Int) {
+  for (x, y) in whole.points() {
+    if (x - whole.x) % width != 0 or (y - whole.y) % height != 0 { continue }
+    area = Area {
+      x,
+      y,
+      width: min(width, whole.x + whole.width - x),
+      height: min(height, whole.y + whole.height - y),
+    }
+
+    depths = @depths_in(area)
+    is_flat = depths.all(depth => depth == depths[0])
+    @known.push(Known { area, status: if is_flat { :filled } else { :summarized } })
+  }
+}
+
+pub fn Model.refuse(edit self, request: Str) {
+  area = @area_of(request)
+  @known.retain(known => known.area != area)
+  @known.push(Known { area, status: :disputed })
+  @refused.push(area)
+}
+
+// Returns the mark of each of a square's cells.
+fn Model.marks(self, known: Known, required: i32) -> List<u8> {
+  real = @depths_in(known.area)
+    .map(cell => if cell is some(depth) and depth >= required { u8('.') } else { u8('#') })
+  is_known = match known.status {
+    :summarized => real.all(mark => mark == real[0])
+    :disputed => false
+    :filled => true
+  }
+
+  if is_known { real } else { List.filled(real.size, u8('?')) }
+}
+
+fn Model.picture(self, required: i32) -> Picture {
+  var picture = List.filled(@seabed.height, List.filled(@seabed.width, u8('?')))
+  for known in @known {
+    marks = @marks(known, required)
+    for i, (x, y) in known.area.points() { picture[y][x] = marks[i] }
+  }
+
+  picture
+}
+
+pub fn Model.expect_answer_to(self, ask: Ask, line: Str) {
+  expect_answer(@picture(ask.required), ask.from, ask.to, line)
+}
+
+fn Model.is_undecided(self, ask: Ask) -> Bool {
+  picture = @picture(ask.required)
+  shortest(picture, ".", ask.from, ask.to) is none
+    and shortest(picture, ".?", ask.from, ask.to) is not none
+}
+
+pub fn Model.listing(self) -> Text {
+  arrived = @known
+    .filter(known => known.status is :filled)
+    .sum(known => known.area.width * known.area.height)
+  "SURVEYS 1\nbar {@seabed.width} {@seabed.height} {arrived}"
+}
+
+// Checks what the server says to the launch at the start of a round.
+pub fn Model.expect_round(self, line: Str) {
+  wanted = @known.filter(known => known.status is not :filled and not @refused.has(known.area))
+  if @known.is_empty() {
+    expect line == "NEED overview"
+  } else if wanted.is_empty() {
+    expect line == if @refused.is_empty() { "DONE" } else { "ERR disputed" }
+  } else {
+    expect line.starts_with("NEED ")
+    @expect_requests(wanted, line.trim_prefix("NEED "))
+  }
+}
+
+fn Model.expect_requests(self, take wanted: List<Known>, requests: Str) {
+  open = @asked.filter(ask => @is_undecided(ask))
+  for request in requests.words() {
+    at = wanted.find_where(known => known.area == @area_of(request))
+      else panic("{request} isn't needed")
+    chosen = wanted.remove(at)
+    expect request.starts_with("cells:") or chosen.status is :summarized
+
+    // A question that's waiting on a refused square can't steer.
+    if open.is_empty() {
+      expect wanted.all(other => @shallowest(chosen.area) <= @shallowest(other.area))
+    } else if @refused.is_empty() {
+      expect open.any(ask => @marks(chosen, ask.required).has('?'))
+    }
+  }
+}
+
+fn Model.shallowest(self, area: Area) -> i32 {
+  @depths_in(area).filter_map(cell => cell).min() else panic("it has no soundings")
 }

@@ -1,7 +1,9 @@
 // These tests run the real main on a simulated network, disk and clock.
 import random
 import tasks
-import server/scenarios { checkpoint, close, power_loss, send_sigterm, start, wait, write_bytes }
+import server/scenarios {
+  checkpoint, close, power_loss, send_sigterm, set_disk_fault, start, wait, write_bytes,
+}
 import ./launch/seabed { Seabed }
 import ./model { Ask, Model }
 
@@ -465,6 +467,28 @@ test "a late piece from an old connection can't undo the cells that have arrived
     expect finish("new", small_bar(), announce("new", small_bar().header("bar"))) == "DONE"
 
     expect play_round("launch", small_bar(), stale_need) == "DONE"
+    expect_grid("ann", small_bar())
+  })
+}
+
+// On a slow disk, the survey starts afresh while the server is forgetting a settled question.
+test "a survey that's dropped and announced again between two rounds restarts at its overview" {
+  with_server(() => {
+    need = announce("old", small_bar().header("bar"))
+    sign_in_staff("ann")
+    expect send("new", "LAUNCH {launch_token}") == "OK"
+    expect send("ann", "ASK bar 1 0,0 1,0") == "UNDECIDED"
+    if each(true, false) { expect send("ann", "ASK bar 20 69,0 71,0") == "UNDECIDED" }
+
+    set_disk_fault(:slow(1s))
+    _ = write_bytes("old", "{small_bar().reply(need) else ""}\n", 100ms)
+    _ = write_bytes("ann", "DROP bar\n", 100ms)
+    _ = write_bytes("new", "{small_bar().header("bar")}\n", 100ms)
+    wait(10s)
+    set_disk_fault(:ok)
+
+    expect [news("ann"), news("new"), news("old")] == ["OK", "NEED overview", "NEED overview"]
+    expect finish("old", small_bar(), "NEED overview") == "DONE"
     expect_grid("ann", small_bar())
   })
 }

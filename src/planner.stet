@@ -12,12 +12,12 @@ const cells_per_round = large_side * large_side
 // Works on the oldest open question, and forgets those that are settled. With none, it collects the
 // rest of the grid. Returns no requests once there's nothing left to ask this launch for.
 pub fn next_round(header: Header, refused: Set<Square>) -> List<Request> {
-  Survey { pieces, questions, .. } = database.state().survey_of(header)
-  if pieces == 0 { return [:overview] }
-
+  // During any wait, the survey may be dropped and announced again. So each read checks afresh.
+  Survey { questions, .. } = database.state().survey_of(header)
   for question in questions {
-    wanted = searches.run(:steering, header.name, (survey, patches) => {
+    wanted = searches.run<List<Request>?>(:steering, header.name, (survey, patches) => {
       if not survey.has_header(header) { fail Rejection.missing }
+      if survey.pieces == 0 { return [:overview] }
       steering.requests_for(survey.grid, patches, question, refused)
     })
 
@@ -33,7 +33,7 @@ pub fn next_round(header: Header, refused: Set<Square>) -> List<Request> {
 
 // Requests the cells of the squares that hold the shallowest soundings.
 fn to_collect(state: State, header: Header, refused: Set<Square>) -> List<Request> {
-  _ = state.survey_of(header)  // It may have been dropped during a search.
+  if state.survey_of(header).pieces == 0 { return [:overview] }
   var requests = List<Request>(), cells = 0
   for row in state.patches.all_by(it => it.unfilled).under(header.name) {
     square = row.value().square

@@ -25,5 +25,5 @@
 - A square that's flat, or wholly unsurveyed, is filled in from its summary and never requested.
 - Two connections may upload the same grid at once. A piece for a square that the other has already split or filled is ignored.
 - A name belongs to one grid, known by its size and checksum, until staff drop it. Any launch may resume any survey.
-- There's room for 32 surveys, and 64 open questions about each. Past that, a new survey or a new undecided question gets `ERR full`.
+- There's room for 32 surveys, and 64 open questions about each. Past that, a new survey or a new undecided question gets `ERR full`. A watcher whose answer is withdrawn when there's no room gets `UNDECIDED` first. Any `ERR` ends a watch.
 - A connection that's silent for five minutes is closed, unless it's watching.

@@ -407,6 +407,19 @@ test "a watcher is told when a contradiction takes a route away" {
   })
 }
 
+test "a watcher is told that a route is gone, even if there's no room for the question" {
+  with_server(() => {
+    need = begin_with_question(slope(), "WATCH bar 100 0,5 191,5")
+    expect news("ann") == "OPEN {along_row(5, 192)}"
+    sign_in_staff("bo")
+    for y in 0..64 { expect send("bo", "ASK bar 209 0,0 191,{y}") == "UNDECIDED" }
+
+    _ = play_round("launch", slope().with_depth(130, 5, 3), need)
+    expect news("ann") == "UNDECIDED\nERR full"
+    expect send("ann", "WATCH bar 100 0,5 191,5") == "ERR full"
+  })
+}
+
 test "a watch ends at the next command, or when its survey is dropped" {
   with_server(() => {
     _ = begin_with_question(slope(), "WATCH bar 209 0,5 191,5")

@@ -51,11 +51,16 @@ fn ask(name: Name, question: Question) -> Answer {
 fn watch(edit connection: listener.Connection, name: Name, question: Question) {
   Survey { grid, checksum, .. } = database.state().survey(name)
   header = Header { name, grid, checksum }
-  var last_sent = ""
+  var last_sent = "", is_settled = false
   loop {
     // This is read before the search, so that a piece that arrives meanwhile counts as news.
     seen = database.state().survey_of(header)
-    found = ask(name, question)
+    found = ask(name, question) catch Rejection(reason) {
+      // Only an undecided question needs room, so a dispute has withdrawn the earlier answer.
+      if reason is :full and is_settled { connection.send("UNDECIDED\n") }
+      fail reason
+    }
+
     line = protocol.answer_line(found)
     if line != last_sent { connection.send("{line}\n") }
     if seen.is_complete() { return connection.send("COMPLETE\n") }

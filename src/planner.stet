@@ -1,7 +1,6 @@
 // Chooses which pieces to request next.
 import server/rules
 import ./grid { Square, large_side }
-import ./rejection { Rejection }
 import ./searches
 import ./state { database, Header, Request, State, Survey }
 import ./steering
@@ -15,8 +14,7 @@ pub fn next_round(header: Header, refused: Set<Square>) -> List<Request> {
   // During any wait, the survey may be dropped and announced again. So each read checks afresh.
   Survey { questions, .. } = database.state().survey_of(header)
   for question in questions {
-    wanted = searches.run<List<Request>?>(:steering, header.name, (survey, patches) => {
-      if not survey.has_header(header) { fail Rejection.missing }
+    wanted = searches.run<List<Request>?>(:steering, header, (survey, patches) => {
       if survey.pieces == 0 { return [:overview] }
       steering.requests_for(survey.grid, patches, question, refused)
     })

@@ -24,8 +24,9 @@ pub fn serve(edit connection: listener.Connection) {
 fn run(edit connection: listener.Connection, command: Command) {
   match command {
     :surveys => list_surveys(edit connection)
-    :ask(name, question) => connection.send("{protocol.answer_line(ask(name, question))}\n")
-    :watch(name, question) => watch(edit connection, name, question)
+    :ask(name, question) =>
+      connection.send("{protocol.answer_line(ask(header_of(name), question))}\n")
+    :watch(name, question) => watch(edit connection, header_of(name), question)
     :grid(name) => send_grid(edit connection, name)
     :drop(name) => {
       database.change(rules.no_caller(), (state, _) => state.drop(name))
@@ -34,28 +35,31 @@ fn run(edit connection: listener.Connection, command: Command) {
   }
 }
 
-fn ask(name: Name, question: Question) -> Answer {
-  found = searches.run(:answering, name, (survey, patches) => {
+fn header_of(name: Name) -> Header {
+  Survey { grid, checksum, .. } = database.state().survey(name)
+  Header { name, grid, checksum }
+}
+
+fn ask(header: Header, question: Question) -> Answer {
+  found = searches.run(:answering, header, (survey, patches) => {
     if not question.fits(survey.grid) { fail Rejection.outside }
     answer.of(survey.grid, patches, question)
   })
 
-  if found is :undecided(_) and not database.state().survey(name).questions.has(question) {
-    database.change(rules.no_caller(), (state, _) => state.remember(name, question))
+  if found is :undecided(_) and not database.state().survey_of(header).questions.has(question) {
+    database.change(rules.no_caller(), (state, _) => state.remember(header.name, question))
   }
 
   found
 }
 
 // Sends the answer, and again when it changes, until the upload ends or the client sends something.
-fn watch(edit connection: listener.Connection, name: Name, question: Question) {
-  Survey { grid, checksum, .. } = database.state().survey(name)
-  header = Header { name, grid, checksum }
+fn watch(edit connection: listener.Connection, header: Header, question: Question) {
   var last_sent = "", is_settled = false
   loop {
     // This is read before the search, so that a piece that arrives meanwhile counts as news.
     seen = database.state().survey_of(header)
-    found = ask(name, question) catch Rejection(reason) {
+    found = ask(header, question) catch Rejection(reason) {
       // Only an undecided question needs room, so a dispute has withdrawn the earlier answer.
       if reason is :full and is_settled { connection.send("UNDECIDED\n") }
       fail reason
@@ -70,7 +74,8 @@ fn watch(edit connection: listener.Connection, name: Name, question: Question) {
     connection.flush()
     _ = tasks.sleep(watch_interval)
     is_settled = found is not :undecided(_)
-    news = database.watch(state => has_news(state.surveys.get(name), header, seen, is_settled))
+    news =
+      database.watch(state => has_news(state.surveys.get(header.name), header, seen, is_settled))
     if connection.wait_for_input_or(news.key, forever, () => news.is_due()) is :input {
       return connection.send("STOPPED\n")
     }

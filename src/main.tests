@@ -273,6 +273,23 @@ test "a square that was contradicted proves nothing until its cells arrive" {
   })
 }
 
+// The checksum doesn't cover a summary's extremes, so only a finer piece can show them to be wrong.
+test "a summary that hides a shoal loses its route, and its upload never finishes" {
+  with_server(() => {
+    seabed = Seabed.parse("8 2 9")
+    overview = seabed.reply(announce("launch", seabed.header("bar"))) else ""
+    need = send("launch", overview.replace("2..9", "8..9"))
+    sign_in_staff("ann")
+    expect send("ann", "ASK bar 8 0,0 2,0") == "OPEN 0,0 1,0 2,0"
+
+    expect finish("launch", seabed, need) == "REFUSED 0,0,3,1\nERR disputed"
+    expect announce("again", seabed.header("bar")) == need
+    expect send("again", each("8 2 9", "8 8 9")) == "REFUSED 0,0,3,1\nERR disputed"
+    expect send("ann", "ASK bar 8 0,0 2,0") == "UNDECIDED"
+    expect send("ann", "GRID bar") == "ERR incomplete"
+  })
+}
+
 test "a question has to be about cells of a survey" {
   with_server(() => {
     _ = begin("launch", slope())
@@ -335,6 +352,17 @@ test "a question is settled by the squares along the bar, and then the rest is c
     expect need == "NEED cells:192,0,64,64"
     expect finish("launch", bar_with_gap(), need) == "DONE"
     expect_grid("ann", bar_with_gap())
+  })
+}
+
+test "the oldest open question steers first" {
+  with_server(() => {
+    at_bar = ("ASK bar 30 0,20 180,20", "NEED quarters:64,0,64,64")
+    at_bank = ("ASK bar 30 180,20 240,20", "NEED quarters:192,0,64,64")
+    ((older, expected), (newer, _)) = each((at_bar, at_bank), (at_bank, at_bar))
+    _ = begin_with_question(bar_with_gap(), older)
+    expect send("ann", newer) == "UNDECIDED"
+    expect announce("again", bar_with_gap().header("bar")) == expected
   })
 }
 

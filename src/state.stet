@@ -82,6 +82,7 @@ pub State is saved_state.Stored {
 
     tx.guard_rule("only its cells clear a disputed square", disputes_stand)
 
+    // These never run, and are proved of every change. Only a test can skip them.
     if not tx.skips_proof {
       proved require if before.is_valid() { after.is_valid() }
       proved require if before.is_valid() { after.only_refines(before) }
@@ -123,6 +124,8 @@ pub fn State.snapshot(self, name: Name) -> (Survey, List<Patch>) {
   }
 
   survey = @survey(name)
+
+  // This takes the keys too, since the proof gets the patches' order from them.
   rows = @patches.all().under(name).to_list()
   found = rows.map(((_, patch)) => patch)
   prove every i, patch in found { rows[i].0.0 == name and @patches.row(rows[i].0) == patch }
@@ -237,6 +240,18 @@ pub fn State.receive(edit self, header: Header, piece: Piece) -> Square? {
     @patch(header.name, square)?.detail is some(:filled(kept)) and kept.value == cells
   }
 
+  // So are the summaries that the survey was waiting for.
+  claim if succeeds and piece is :overview(parts) and (old @surveys).row(header.name)?.pieces == 0 {
+    @holds_summaries(header.name, header.grid.large_squares(), parts)
+  }
+
+  claim if succeeds
+      and result is none
+      and piece is :quarters(square, parts)
+      and (old self).patch(header.name, square)?.detail is some(:summarized) {
+    @holds_summaries(header.name, square.quarters(), parts)
+  }
+
   // A survey stays true of the launch's seabed, unless a false piece gets past the checks.
   claim every seabed: Seabed, name: Name {
     if succeeds
@@ -302,10 +317,18 @@ spec fn State.has_only_disputed(self, before: State, name: Name, square: Square)
   }
 }
 
+spec fn State.holds_summaries(self, name: Name, squares: [Square], parts: [Summary]) -> Bool {
+  parts.size == squares.size
+    and every i, square in squares { @patch(name, square)?.summary == parts[i] }
+}
+
 fn key_of(name: Name, square: Square) -> PatchKey { (name, square.y, square.x) }
 
 // Returns none if the square has been split.
 fn State.patch(self, name: Name, square: Square) -> Patch? {
+  claim (result is not none) == (@patches.row(key_of(name, square))?.square == square)
+  claim result is none or result == @patches.row(key_of(name, square))
+
   patch = try @patches.get(key_of(name, square))
   if patch.square == square { patch } else { none }
 }
@@ -315,17 +338,12 @@ fn State.accept(edit self, name: Name, place: ProofOnly<Square>, finer: [Patch])
   proved require place.is_tiled_by(finer.map(patch => patch.square))
   claim @has_stored(old self, name, finer)
   claim if (old self).is_valid() and (old self).has_place_for(name, place, finer) {
-    @is_valid()
+    @is_valid() and @only_refines(old self)
   } by {
     storing_keeps_patches_in_place(old self, self, name, place, finer)
     storing_keeps_patches_apart(old self, self, name, place, finer)
     storing_keeps_grids_covered(old self, self, name, place, finer)
     storing_adds_to_count(old self, self, name, place, finer)
-  }
-
-  claim if (old self).is_valid() and (old self).has_place_for(name, place, finer) {
-    @only_refines(old self)
-  } by {
     storing_only_refines(old self, self, name, place, finer)
   }
 

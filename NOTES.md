@@ -2,6 +2,7 @@
 
 ## Open questions about the spec
 - **What should a contradiction do to an early answer?** The spec only says that the piece is refused. But then either the piece or the summary is wrong, and a route may rest on that summary. So the square is also marked as disputed, and proves nothing until its cells arrive and match. This can withdraw an answer.
+- **Does a summary prove a depth?** We say yes, or there could be no early answer. But nothing can check its extremes until a finer piece arrives, so a launch that gets them wrong can cause a wrong `OPEN`, and someone who used `ASK` isn't told when it's withdrawn.
 - **Is a diagonal step continuous?** We say no. A route only steps between cells that share an edge, since two shoals that touch at a corner leave no water between them.
 - **Is a gap in the survey a barrier?** We say yes. An unsurveyed cell can never be part of a route, so a barrier may be made of them. It means "no surveyed channel", and not "no channel".
 - **How wide is a channel?** The spec gives no beam, so one cell is enough. The required depth has to include any allowance for tide and clearance.
@@ -23,7 +24,7 @@
 - Only a dispute withdraws an answer, and only a watcher is told. Someone who used `ASK` has to ask again.
 - Open questions steer the upload one at a time, oldest first. They outlast their asker's connection and a restart.
 - A square that's flat, or wholly unsurveyed, is filled in from its summary and never requested.
-- Two connections may upload the same grid at once. A piece for a square that the other has already split or filled is ignored.
-- A name belongs to one grid, known by its size and checksum, until staff drop it. Any launch may resume any survey.
+- Two connections may upload the same grid at once. A piece for a square that the other has already split or filled is ignored, though one that contradicts a filled square still gets `REFUSED`.
+- A name belongs to one grid, known by its size and checksum, until staff drop it. Any launch may resume any survey. If a dropped grid is announced again, a connection that was still sending it starts again at the overview.
 - There's room for 32 surveys, and 64 open questions about each. Past that, a new survey or a new undecided question gets `ERR full`. A watcher whose answer is withdrawn when there's no room gets `UNDECIDED` first. Any `ERR` ends a watch.
 - A connection that's silent for five minutes is closed, unless it's watching.

@@ -72,10 +72,37 @@ A piece whose extremes, gaps or checksum differ from its summary's gets `REFUSED
 
 ## What's proved
 
-- For any seabed that agrees with the pieces that the search was given, an open route is unbroken, joins the two endpoints, and has only surveyed cells of the required depth. If the answer is a barrier, no such route exists. The search itself isn't proved, so each route and barrier is checked on every call, and it's those checks that are proved.
-- A square's cells are accepted exactly when there's the right number of them and they add up to its summary, and are then kept unchanged. No accepted cell or quarter is shallower or deeper than that summary, or has a gap that it left out.
-- A square's quarters cover each of its cells exactly once.
+An *honest* launch is one whose header and pieces all describe one seabed, as the protocol says (src/original.stet).
 
-One rule isn't proved, but is checked at every save: a depth that has arrived never changes until its survey is dropped.
+**Routes.** For any seabed that agrees with a survey's stored pieces, an open route is unbroken, joins the two endpoints, and has only surveyed cells of the required depth. If the answer is a barrier, no such route exists. An honest launch's own seabed always agrees, and no stored piece is left off the chart that's searched. The search itself isn't proved, so each route and barrier is checked on every call, and it's those checks that are proved.
 
-The rest is only tested. That includes parsing and printing, the checksum, storing each piece in its place and handing the right ones to the search, answering as soon as the pieces allow, the choice of pieces, signing in, resuming after a crash, and that the finished grid equals the launch's. The tests compare generated uploads with a slow model, inject disk faults, and run grids of the largest size through the built programs.
+**Contradictions.**
+- A square's quarters or cells are refused exactly when they don't add up to its summary, or a flat quarter's checksum is wrong. An overview is checked in the same way against the grid's checksum. A late piece for a square that's already split is ignored without a check.
+- None of a refused piece is stored. Its square is marked as disputed, unless its cells had already arrived, and no other square changes.
+- No change to the store replaces a summary with anything shallower or deeper, or with a gap that it left out.
+- Until a survey is dropped, a depth that has arrived never changes, and only cells that match its summary clear a disputed square. These two rules are also checked at every save.
+
+**The finished grid.**
+- After the overview, a survey's squares cover each cell of its grid exactly once, and are read back in order of their top rows. Every change to the store keeps that true.
+- The count of cells received is exact, so a survey is complete just when all of its cells have arrived.
+- An honest launch's pieces pass every check, and each one that's still needed is stored in its place.
+- When its upload is complete, every cell of the exported grid is that launch's original, even in a flat square that was never sent. False pieces that were refused along the way make no difference.
+- A line of cells is read as the whole numbers that it spells, and a row is printed as the ones that it holds.
+
+**Roles.** A connection is only handed to the staff's commands, or to an upload, after it has signed in with that role.
+
+### Where the proofs stop
+
+- **A false piece may pass the checks.** The checksum catches accidents and not forgery, and doesn't cover a summary's extremes or gaps. So a summary that hides a shoal can give a wrong `OPEN`, until a finer piece disputes it.
+- They take the word of Stet's store for what its tables do. They start from an empty store, and nothing checks that the squares in a data folder cover their grids.
+- They're about the functions that check, store, search and export. Passing values between those and a connection is only tested.
+
+### What's only tested
+
+- That a question is answered as soon as the pieces allow, that an open route is a shortest one, and that watchers hear of changes.
+- The choice and order of requests, and that an upload comes to an end.
+- That the checksum notices a wrong or misplaced depth.
+- The rest of parsing and printing, checking tokens, and what a stranger is told.
+- Resuming after a cut link or a crash, and connections that act at the same time.
+
+The tests play generated uploads through the whole server, with several questions, false pieces, cut links and power cuts, and compare each request and answer with a slow model. They also inject disk faults, and run grids of the largest size through the built programs.

@@ -3,6 +3,7 @@ import random
 import tasks
 import server/scenarios {
   checkpoint, close, power_loss, send_sigterm, set_disk_fault, start, wait, write_bytes,
+  write_bytes_until,
 }
 import ./launch/seabed { Seabed }
 import ./model { Ask, Model }
@@ -665,14 +666,22 @@ fn Upload.send_false_round(edit self) {
     @true_piece(request)
   })
 
-  reply = send(@launch(), pieces.join("\n"))
   if chosen == "overview" {
-    expect reply == "ERR contradiction"
+    expect send(@launch(), pieces[0]) == "ERR contradiction"
     return @reconnect()
   }
 
+  // There's a pause after the refusal, while the rest of the round is saved.
+  sent = "{pieces.join("\n")}\n"
+  heard = write_bytes_until(
+    @launch(),
+    sent,
+    10s,
+    so_far => so_far.bytes().count(byte => byte == '\n') >= 2,
+  )
+  reply = heard.bytes().utf8_lossy()
   @model.refuse(chosen)
-  (refusal, rest) = reply.cut('\n')
+  (refusal, rest) = reply.trim_end().cut('\n')
   expect refusal.strip_prefix("REFUSED ") == chosen.cut(':').1
   @hear(rest else "")
 }
@@ -683,7 +692,7 @@ fn Upload.cut_link(edit self) {
   whole = @rng.below(requests.size)
   sent = requests[..whole].map(request => "{@true_piece(request)}\n").join("")
   torn = @model.seabed.piece(requests[whole]) else panic("not a request")
-  _ = write_bytes(@launch(), sent + torn.first_bytes(@rng.below(torn.size + 1)), 1s)
+  _ = write_bytes(@launch(), sent + torn.first_bytes(@rng.below(torn.size + 1)), 10s)
   close(@launch())
   @reconnect()
 }

@@ -87,7 +87,7 @@ An *honest* launch is one whose header and pieces all describe one seabed, as th
 - The count of cells received is exact, so a survey is complete just when all of its cells have arrived.
 - An honest launch's pieces pass every check, and each one that's still needed is stored in its place.
 - When its upload is complete, every cell of the exported grid is that launch's original, even in a flat square that was never sent. False pieces that were refused along the way make no difference.
-- A line of cells is read as the whole numbers that it spells, and a row is printed as the ones that it holds.
+- Cells that are written in plain decimal are read as the same whole numbers, and each row is printed that way.
 
 **Roles.** A connection is only handed to the staff's commands, or to an upload, after it has signed in with that role.
 

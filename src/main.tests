@@ -462,6 +462,23 @@ test "a watch ends at the next command, or when its survey is dropped" {
   })
 }
 
+// Each `send` takes 100 ms, so two of them fit in the pause after a watcher's search.
+test "a watcher loses a false route when its survey is dropped and at once announced again" {
+  with_server(() => {
+    seabed = Seabed.parse("8 2 9")
+    overview = seabed.reply(announce("launch", seabed.header("bar"))) else ""
+    _ = send("launch", overview.replace("2..9", "8..9"))
+    sign_in_staff("ann")
+    sign_in_staff("bo")
+    expect send("again", "LAUNCH {launch_token}") == "OK"
+
+    expect send("ann", "WATCH bar 8 0,0 2,0") == "OPEN 0,0 1,0 2,0"
+    expect send("bo", "DROP bar") == "OK"
+    expect send("again", seabed.header("bar")) == "NEED overview"
+    expect news("ann") == "UNDECIDED"
+  })
+}
+
 // ## Races and failures
 
 // Two large squares, with a shoal in the second that a question has to look into.

@@ -479,6 +479,43 @@ test "a watcher loses a false route when its survey is dropped and at once annou
   })
 }
 
+// Each state that the survey of "8 2 9" can be in: what has been sent, and what a watcher should
+// then hear of a route that's 8 deep.
+table Stage  | span: Str | has_cells: Bool | answer: Str {
+  announced  | ""        | false           | "UNDECIDED"
+  summarized | "2..9"    | false           | "UNDECIDED"
+  too_deep   | "8..9"    | false           | "OPEN 0,0 1,0 2,0"
+  too_shoal  | "2..7"    | false           | "BARRIER 0,0"
+  disputed   | "8..9"    | true            | "UNDECIDED"
+  complete   | "2..9"    | true            | "BARRIER 1,0\nCOMPLETE"
+}
+
+// Returns all of the lines that bring a new survey to this stage.
+fn Stage.upload(self) -> Text {
+  seabed = Seabed.parse("8 2 9")
+  var lines: List<Text> = ["LAUNCH {launch_token}", seabed.header("bar")]
+  if @span != "" {
+    lines.push((seabed.piece("overview") else "").replace("2..9", @span))
+  }
+
+  if @has_cells { lines.push(seabed.text()) }
+  lines.join("\n")
+}
+
+test "whatever a survey becomes between two searches, its watcher gets the current answer" {
+  with_server(() => {
+    (before, after) = (each(Stage.all.filter(stage => stage != :complete)), each(Stage.all))
+    _ = send("first", before.upload())
+    sign_in_staff("ann")
+    sign_in_staff("bo")
+
+    expect send("ann", "WATCH bar 8 0,0 2,0") == before.answer
+    expect send("bo", "DROP bar") == "OK"
+    _ = send("second", after.upload())
+    expect news("ann") == if after.answer == before.answer { "" } else { after.answer }
+  })
+}
+
 // ## Races and failures
 
 // Two large squares, with a shoal in the second that a question has to look into.

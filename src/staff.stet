@@ -57,8 +57,10 @@ fn ask(header: Header, question: Question) -> Answer {
 fn watch(edit connection: listener.Connection, header: Header, question: Question) {
   var last_sent = "", is_settled = false
   loop {
-    // This is read before the search, so that a piece that arrives meanwhile counts as news.
+    // This begins before the search, so that whatever is saved from here on counts as news. Each
+    // change to a survey's patches also writes its row.
     seen = database.state().survey_of(header)
+    news = database.watch(state => state.surveys.get(header.name) != seen)
     found = ask(header, question) catch Rejection(reason) {
       // Only an undecided question needs room, so a dispute has withdrawn the earlier answer.
       if reason is :full and is_settled { connection.send("UNDECIDED\n") }
@@ -67,28 +69,17 @@ fn watch(edit connection: listener.Connection, header: Header, question: Questio
 
     line = protocol.answer_line(found)
     if line != last_sent { connection.send("{line}\n") }
-    if seen.is_complete() { return connection.send("COMPLETE\n") }
+    if seen.is_complete() and not news.is_due() { return connection.send("COMPLETE\n") }
     last_sent = line
 
     connection.mark_idle()
     connection.flush()
     _ = tasks.sleep(watch_interval)
     is_settled = found is not :undecided(_)
-    news =
-      database.watch(state => has_news(state.surveys.get(header.name), header, seen, is_settled))
     if connection.wait_for_input_or(news.key, forever, () => news.is_due()) is :input {
       return connection.send("STOPPED\n")
     }
   }
-}
-
-// Any piece may settle a question, but only a dispute can unsettle one.
-fn has_news(current: Survey?, header: Header, seen: Survey, is_settled: Bool) -> Bool {
-  survey = current else return true
-  not survey.has_header(header)
-    or survey.is_complete()
-    or survey.disputes != seen.disputes
-    or (not is_settled and survey.pieces != seen.pieces)
 }
 
 fn list_surveys(edit connection: listener.Connection) {

@@ -449,6 +449,17 @@ test "a watcher is told that a route is gone, even if there's no room for the qu
   })
 }
 
+test "a watcher is told that a route is gone, even if the question can't be saved" {
+  with_server(() => {
+    need = begin("launch", slope())
+    sign_in_staff("ann")
+    expect send("ann", "WATCH bar 100 0,5 191,5") == "OPEN {along_row(5, 192)}"
+    _ = play_round("launch", slope().with_depth(130, 5, 3), need)
+    set_disk_fault(:full)
+    expect news("ann") == "UNDECIDED\nERR down"
+  })
+}
+
 test "a watch ends at the next command, or when its survey is dropped" {
   with_server(() => {
     _ = begin_with_question(slope(), "WATCH bar 209 0,5 191,5")

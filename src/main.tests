@@ -527,6 +527,22 @@ test "whatever a survey becomes between two searches, its watcher gets the curre
   })
 }
 
+test "a watcher hears of a new answer at once, whatever the disk does next" {
+  with_server(() => {
+    (before, after) = (each(Stage.too_deep, Stage.too_shoal), each(Stage.all))
+    _ = send("first", before.upload())
+    sign_in_staff("ann")
+    sign_in_staff("bo")
+    expect send("ann", "WATCH bar 8 0,0 2,0") == before.answer
+    expect send("bo", "DROP bar") == "OK"
+
+    // This is saved just before the watcher's next search.
+    _ = write_bytes("second", "{after.upload()}\n", 10ms)
+    set_disk_fault(each(:full, :error, :slow(20s)), optional: true)
+    expect news("ann").trim_suffix("\nERR down") == if after == before { "" } else { after.answer }
+  })
+}
+
 // ## Races and failures
 
 // Two large squares, with a shoal in the second that a question has to look into.

@@ -24,8 +24,7 @@ pub fn serve(edit connection: listener.Connection) {
 fn run(edit connection: listener.Connection, command: Command) {
   match command {
     :surveys => list_surveys(edit connection)
-    :ask(name, question) =>
-      connection.send("{protocol.answer_line(ask(header_of(name), question))}\n")
+    :ask(name, question) => ask(edit connection, header_of(name), question)
     :watch(name, question) => watch(edit connection, header_of(name), question)
     :grid(name) => send_grid(edit connection, name)
     :drop(name) => {
@@ -40,42 +39,47 @@ fn header_of(name: Name) -> Header {
   Header { name, grid, checksum }
 }
 
-fn ask(header: Header, question: Question) -> Answer {
-  found = searches.run(:answering, header, (survey, patches) => {
+fn find_answer(header: Header, question: Question) -> Answer {
+  searches.run(:answering, header, (survey, patches) => {
     if not question.fits(survey.grid) { fail Rejection.outside }
     answer.of(survey.grid, patches, question)
   })
+}
 
+fn remember_if_open(header: Header, question: Question, found: Answer) {
   if found is :undecided(_) and not database.state().survey_of(header).questions.has(question) {
     database.change(rules.no_caller(), (state, _) => state.remember(header.name, question))
   }
+}
 
-  found
+fn ask(edit connection: listener.Connection, header: Header, question: Question) {
+  found = find_answer(header, question)
+  remember_if_open(header, question, found)
+  connection.send("{protocol.answer_line(found)}\n")
 }
 
 // Sends the answer, and again when it changes, until the upload ends or the client sends something.
 fn watch(edit connection: listener.Connection, header: Header, question: Question) {
-  var last_sent = "", is_settled = false
+  var last_sent = ""
   loop {
     // This begins before the search, so that whatever is saved from here on counts as news. Each
     // change to a survey's patches also writes its row.
     seen = database.state().survey_of(header)
     news = database.watch(state => state.surveys.get(header.name) != seen)
-    found = ask(header, question) catch Rejection(reason) {
-      // Only an undecided question needs room, so a dispute has withdrawn the earlier answer.
-      if reason is :full and is_settled { connection.send("UNDECIDED\n") }
-      fail reason
-    }
+    found = find_answer(header, question)
 
+    // A first UNDECIDED confirms that the question is saved. A later one withdraws an answer, so
+    // it mustn't wait for a save, which may be slow or fail.
+    if last_sent.is_empty() { remember_if_open(header, question, found) }
     line = protocol.answer_line(found)
     if line != last_sent { connection.send("{line}\n") }
     if seen.is_complete() and not news.is_due() { return connection.send("COMPLETE\n") }
+    connection.flush()
     last_sent = line
+    remember_if_open(header, question, found)
 
     connection.mark_idle()
-    connection.flush()
     _ = tasks.sleep(watch_interval)
-    is_settled = found is not :undecided(_)
     if connection.wait_for_input_or(news.key, forever, () => news.is_due()) is :input {
       return connection.send("STOPPED\n")
     }

@@ -460,6 +460,20 @@ test "a watcher is told that a route is gone, even if the question can't be save
   })
 }
 
+test "a watch can be stopped while pieces keep arriving" {
+  with_server(() => {
+    seabed = Seabed.filled_by(2048, 1, (x, _) => i32(5 + x % 2))
+    pieces = seabed.reply(begin("launch", seabed)) else ""
+    sign_in_staff("ann")
+    expect send("ann", "WATCH bar 5 0,0 0,0") == "OPEN 0,0"
+    (_, heard) = tasks.all(
+      () => for piece in pieces.lines() { _ = write_bytes("launch", "{piece}\n", 100ms) },
+      () => write_bytes("ann", "GRID bar\n", 1s).bytes().utf8_lossy(),
+    )
+    expect heard == "STOPPED\nERR incomplete\n"
+  })
+}
+
 test "a watch ends at the next command, or when its survey is dropped" {
   with_server(() => {
     _ = begin_with_question(slope(), "WATCH bar 209 0,5 191,5")

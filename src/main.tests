@@ -630,6 +630,18 @@ test "a survey that's dropped and announced again between two rounds restarts at
   })
 }
 
+test "a square that was refused before its survey was dropped is requested again" {
+  with_server(() => {
+    _ = play_round("old", slope().with_depth(130, 5, 3), begin("old", slope()))
+    sign_in_staff("ann")
+    expect send("ann", "DROP bar") == "OK"
+    expect announce("new", slope().header("bar")) == "NEED overview"
+
+    expect finish("old", slope(), "NEED cells:64,0,64,64") == "DONE"
+    expect_grid("ann", slope())
+  })
+}
+
 // The listener gives a piece that has begun until its shutdown timeout.
 test "a shutdown doesn't wait for a watcher, and only briefly for a piece that has begun" {
   with_server(() => {

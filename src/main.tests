@@ -695,7 +695,7 @@ table Shape | max_width: Int | max_height: Int {
   block     | 140            | 140
 }
 
-type Step = ask | honest_round | false_piece | cut_link | power_cut
+type Step = ask | honest_round | false_piece | cut_link | power_cut | start_over
 type Steps = List<Step> where it.size <= 14
 
 // The seabed has ten levels, at any depths. Its open water has the deeper five, and it's crossed by
@@ -804,6 +804,17 @@ fn Upload.cut_link(edit self) {
   @reconnect()
 }
 
+// Partway through a round, staff drop the survey and another connection announces it again.
+fn Upload.start_over(edit self) {
+  expect send(@staff(), "DROP bar") == "OK"
+  expect announce("other", @model.seabed.header("bar")) == "NEED overview"
+  close("other")
+  @model.drop()
+  for ask in @model.asked { expect send(@staff(), ask.line()) == "UNDECIDED" }
+
+  if @said != "NEED overview" { @hear(play_round(@launch(), @model.seabed, @said)) }
+}
+
 fn Upload.take_step(edit self, step: Step) {
   match step {
     :ask => {
@@ -822,6 +833,7 @@ fn Upload.take_step(edit self, step: Step) {
     :honest_round => @send_round()
     :false_piece => @send_false_round()
     :cut_link => @cut_link()
+    :start_over => @start_over()
   }
 
   @expect_answers()

@@ -93,6 +93,11 @@ fn Model.depths_in(self, area: Area) -> List<i32?> {
 
 pub fn Model.reconnect(edit self) { @refused.clear() }
 
+pub fn Model.drop(edit self) {
+  @known.clear()
+  @refused.clear()
+}
+
 pub fn Model.ask(edit self, ask: Ask) { @asked.push_unique(ask) }
 
 pub fn Model.accept(edit self, request: Str) {

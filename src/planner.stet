@@ -8,25 +8,44 @@ import ./steering
 // A new question has to wait for the round in progress, so rounds are kept short.
 const cells_per_round = large_side * large_side
 
+// One connection's part in an upload.
+pub type Planner {
+  header: Header,
+  refused: Set<Square> = Set(),  // Asking this launch for these again would get the same piece.
+}
+
+pub fn Planner.new(header: Header) -> Planner { Planner { header } }
+
+pub fn Planner.note_refusal(edit self, square: Square) { @refused.add(square) }
+
 // Works on the oldest open question, and forgets those that are settled. With none, it collects the
 // rest of the grid. Returns no requests once there's nothing left to ask this launch for.
-pub fn next_round(header: Header, refused: Set<Square>) -> List<Request> {
+pub fn Planner.next_round(edit self) -> List<Request> {
   // During any wait, the survey may be dropped and announced again. So each read checks afresh.
-  Survey { questions, .. } = database.state().survey_of(header)
+  @forget_ended_disputes()
+  Survey { questions, .. } = database.state().survey_of(@header)
   for question in questions {
-    wanted = searches.run<List<Request>?>(:steering, header, (survey, patches) => {
+    wanted = searches.run<List<Request>?>(:steering, @header, (survey, patches) => {
       if survey.pieces == 0 { return [:overview] }
-      steering.requests_for(survey.grid, patches, question, refused)
+      steering.requests_for(survey.grid, patches, question, @refused)
     })
 
     if wanted is some(requests) {
       if not requests.is_empty() { return requests }
     } else {
-      database.change(rules.no_caller(), (state, _) => state.forget(header, question))
+      database.change(rules.no_caller(), (state, _) => state.forget(@header, question))
     }
   }
 
-  to_collect(database.state(), header, refused)
+  @forget_ended_disputes()
+  to_collect(database.state(), @header, @refused)
+}
+
+// A dispute ends when another connection sends the cells, or when staff drop the survey.
+fn Planner.forget_ended_disputes(edit self) {
+  state = database.state()
+  name = @header.name
+  @refused.retain(square => state.is_disputed(name, square))
 }
 
 // Requests the cells of the squares that hold the shallowest soundings.

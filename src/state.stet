@@ -333,6 +333,10 @@ fn State.patch(self, name: Name, square: Square) -> Patch? {
   if patch.square == square { patch } else { none }
 }
 
+pub fn State.is_disputed(self, name: Name, square: Square) -> Bool {
+  @patch(name, square)?.detail is some(:disputed)
+}
+
 // A square has the same key as its first quarter, so this replaces the patch that was refined.
 fn State.accept(edit self, name: Name, place: ProofOnly<Square>, finer: [Patch]) {
   proved require place.is_tiled_by(finer.map(patch => patch.square))

@@ -3,7 +3,7 @@
 import server/listener
 import server/rules
 import ./grid { Square }
-import ./planner
+import ./planner { Planner }
 import ./protocol
 import ./rejection { Rejection }
 import ./state { database, Header, Request }
@@ -14,16 +14,15 @@ const max_piece_size = 64 << 10
 pub fn pull(edit connection: listener.Connection, header: Header) {
   database.change(rules.no_caller(), (state, _) => state.announce(header))
 
-  // Asking this launch for these again would only get the same piece.
-  var refused = Set<Square>()
+  var planner = Planner(header)
   loop {
-    requests = planner.next_round(header, refused)
+    requests = planner.next_round()
     if requests.is_empty() { break }
 
     connection.send("{protocol.need_line(requests)}\n")
     for request in requests {
       if receive(edit connection, header, request) is some(square) {
-        refused.add(square)
+        planner.note_refusal(square)
         connection.send("REFUSED {protocol.square_word(square)}\n")
       }
     }

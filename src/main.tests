@@ -385,6 +385,26 @@ test "refused quarters don't hold up the rest, and only the square's cells can c
   })
 }
 
+test "a question steers around refused squares, however many there are" {
+  with_server(() => {
+    // A bar runs through five large squares, and the shallowest water is somewhere else.
+    seabed = Seabed.filled_by(194, 320, (x, y) => if x == 100 {
+      10
+    } else if (x, y) == (193, 0) {
+      1
+    } else {
+      50
+    })
+
+    need = begin_with_question(seabed, "ASK bar 30 0,0 128,0")
+    expect need == "NEED {[0, 64, 128, 192].map(y => "quarters:64,{y},64,64").join(" ")}"
+
+    said = send("launch", (seabed.reply(need) else "").replace("10..", "11.."))
+    expect said.count("REFUSED") == 4
+    expect said.lines().last() == "NEED quarters:64,256,64,64"
+  })
+}
+
 test "a survey has room for 64 open questions, and a settled one frees its place" {
   with_server(() => {
     need = begin_with_question(slope(), "ASK bar 209 0,0 191,0")

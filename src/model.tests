@@ -166,6 +166,13 @@ fn Model.is_undecided(self, ask: Ask) -> Bool {
     and shortest(picture, ".?", ask.from, ask.to) is not none
 }
 
+fn Model.has_way_around_refused(self, ask: Ask) -> Bool {
+  var picture = @picture(ask.required)
+  for (x, y) in @refused.flat_map(area => area.points()) { picture[y][x] = '#' }
+
+  shortest(picture, ".?", ask.from, ask.to) is not none
+}
+
 pub fn Model.listing(self) -> Text {
   arrived = @known
     .filter(known => known.status is :filled)
@@ -188,6 +195,7 @@ pub fn Model.expect_round(self, line: Str) {
 
 fn Model.expect_requests(self, take wanted: List<Known>, requests: Str) {
   open = @asked.filter(ask => @is_undecided(ask))
+  can_steer = open.any(ask => @has_way_around_refused(ask))
   for request in requests.words() {
     at = wanted.find_where(known => known.area == @area_of(request))
       else panic("{request} isn't needed")
@@ -197,7 +205,7 @@ fn Model.expect_requests(self, take wanted: List<Known>, requests: Str) {
     // A question that's waiting on a refused square can't steer.
     if open.is_empty() {
       expect wanted.all(other => @shallowest(chosen.area) <= @shallowest(other.area))
-    } else if @refused.is_empty() {
+    } else if can_steer {
       expect open.any(ask => @marks(chosen, ask.required).has('?'))
     }
   }

@@ -6,7 +6,9 @@ import ./answer { Answer, Question }
 import ./export
 import ./grid { Cell, Grid }
 import ./launch/seabed { Seabed }
+import ./patch { Patch }
 import ./protocol
+import ./summary
 
 type Extent = Int where 1 <= it <= 90
 type Level = Int where 0 <= it <= 9
@@ -121,4 +123,29 @@ test "an answer comes exactly when it's known, and the grid arrives intact" (
   expect survey.is_complete()
   rows = List.filled_by(height, y => protocol.row_line(export.row(grid, patches, y)))
   expect rows.join("\n") == seabed.text()
+}
+
+type Mark = shoal | unknown | refused
+
+fn patch_of(square: Square, first: i32, second: i32) -> Patch {
+  Patch(square, summary.of_cells(square, [:depth(first), :depth(second)]))
+}
+
+// A bar lies between deep water on each side, and each mark is for one of its squares.
+test "a question only stops steering when this launch can't settle it" (marks: [Mark; 10]) {
+  var patches = List<Patch>(), refused = Set<Square>()
+  for y, mark in marks {
+    bar = Square { x: 2, y, width: 2, height: 1 }
+    if mark is :refused { refused.add(bar) }
+    patch = patch_of(bar, 1, if mark is :shoal { 2 } else { 9 })
+    patches.push(patch_of(Square { ..bar, x: 0 }, 9, 9))
+    patches.push(if mark is :refused { patch.disputed() } else { patch })
+    patches.push(patch_of(Square { ..bar, x: 4 }, 9, 9))
+  }
+
+  question = Question { required: 5, from: Cell { x: 0, y: 0 }, to: Cell { x: 5, y: 0 } }
+  wanted = steering.requests_for(Grid { width: 6, height: 10 }, patches, question, refused)
+  expect (wanted is none) == marks.all(mark => mark is :shoal)
+  expect (wanted else []).is_empty() == not marks.has(:unknown)
+  expect (wanted else []).all(request => request is :cells(square) and marks[square.y] is :unknown)
 }

@@ -34,6 +34,12 @@ pub fn requests_for(
     }
 
     if route_number == routes_per_round { break }
+
+    // The first route may show a barrier, but only one that avoids the refused squares can open.
+    if route_number == 1 {
+      for square in refused { chart.rule_out(square) }
+    }
+
     reach = search.spread(grid, question.from, question.to, cell => chart.at(cell))
     route = reach.way_to(question.to) else break
   }

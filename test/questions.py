@@ -56,6 +56,9 @@ def main():
         server.stdout.readline()
         far = [f"{SIDE - 1},{SIDE - 1 - i}" for i in range(64)]
         rock = "quarters:0,0,64,64"
+        assert upload("open", [f"20 64,0 {end}" for end in far], None) == "DONE"
+        assert upload("barrier", [f"52 0,0 {end}" for end in far], None) == "DONE"
+        assert upload("to-refused", [f"20 {end} 0,0" for end in far], rock) == "ERR disputed"
         assert upload("from-refused", [f"20 0,0 {end}" for end in far], rock) == "ERR disputed"
     finally:
         server.terminate()

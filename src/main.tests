@@ -385,6 +385,20 @@ test "refused quarters don't hold up the rest, and only the square's cells can c
   })
 }
 
+test "a question that waited on a refused square steers again once the dispute is gone" {
+  with_server(() => {
+    ask = "ASK bar 30 0,20 180,20"
+    need = begin_with_question(bar_with_gap(), ask)
+    expect play_round("launch", bar_with_gap().with_depth(100, 3, 9), need)
+      == "REFUSED 64,0,64,64\nNEED cells:192,0,64,64"
+
+    expect send("ann", "DROP bar") == "OK"
+    _ = begin("other", bar_with_gap())
+    expect send("ann", ask) == "UNDECIDED"
+    expect play_round("launch", bar_with_gap(), "NEED cells:192,0,64,64") == need
+  })
+}
+
 test "a question steers around refused squares, however many there are" {
   with_server(() => {
     // A bar runs through five large squares, and the shallowest water is somewhere else.

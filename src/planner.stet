@@ -1,5 +1,6 @@
 // Chooses which pieces to request next.
 import server/rules
+import ./answer { Question }
 import ./grid { Square, large_side }
 import ./searches
 import ./state { database, Header, Request, State, Survey }
@@ -11,7 +12,8 @@ const cells_per_round = large_side * large_side
 // One connection's part in an upload.
 pub type Planner {
   header: Header,
-  refused: Set<Square> = Set(),  // Asking this launch for these again would get the same piece.
+  refused: Set<Square> = Set(),    // Asking this launch for these again would get the same piece.
+  stalled: Set<Question> = Set(),  // Only a refused square could settle these.
 }
 
 pub fn Planner.new(header: Header) -> Planner { Planner { header } }
@@ -25,6 +27,7 @@ pub fn Planner.next_round(edit self) -> List<Request> {
   @forget_ended_disputes()
   Survey { questions, .. } = database.state().survey_of(@header)
   for question in questions {
+    if @stalled.has(question) { continue }
     wanted = searches.run<List<Request>?>(:steering, @header, (survey, patches) => {
       if survey.pieces == 0 { return [:overview] }
       steering.requests_for(survey.grid, patches, question, @refused)
@@ -32,6 +35,7 @@ pub fn Planner.next_round(edit self) -> List<Request> {
 
     if wanted is some(requests) {
       if not requests.is_empty() { return requests }
+      @stalled.add(question)
     } else {
       database.change(rules.no_caller(), (state, _) => state.forget(@header, question))
     }
@@ -45,7 +49,9 @@ pub fn Planner.next_round(edit self) -> List<Request> {
 fn Planner.forget_ended_disputes(edit self) {
   state = database.state()
   name = @header.name
+  count = @refused.size
   @refused.retain(square => state.is_disputed(name, square))
+  if @refused.size < count { @stalled.clear() }
 }
 
 // Requests the cells of the squares that hold the shallowest soundings.

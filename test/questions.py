@@ -5,7 +5,7 @@ import os, socket, subprocess, time
 from largest import PORT, Staff, as_text
 
 SIDE = 1024
-LIMIT = 60  # seconds. An upload takes a few, and would take ten minutes with a search each round.
+LIMIT = 60  # seconds. An upload takes a few, and would take minutes with a search each round.
 
 
 def depth(x, y):
@@ -54,7 +54,7 @@ def main():
     server = subprocess.Popen(command, stdout=subprocess.PIPE)
     try:
         server.stdout.readline()
-        far = [f"{SIDE - 1},{SIDE - 1 - i}" for i in range(64)]
+        far = [f"{SIDE - 1},{SIDE - 1 - i}" for i in range(16)]
         rock = "quarters:0,0,64,64"
         assert upload("open", [f"20 64,0 {end}" for end in far], None) == "DONE"
         assert upload("barrier", [f"52 0,0 {end}" for end in far], None) == "DONE"

@@ -676,6 +676,33 @@ test "a square that was refused before its survey was dropped is requested again
   })
 }
 
+// On a slow disk, one connection settles a question, and another's false piece reopens it. Staff
+// ask again after `pause`. Returns what they're told, and what a launch is asked for afterward.
+fn settle_and_reopen(pause: Duration) -> (Text, Text) {
+  seabed = Seabed.filled_by(130, 1, (x, _) => if x == 100 { none } else { i32(5 + x) })
+  ask = "ASK bar 5 0,0 64,0"
+  expect begin("old", seabed).starts_with("NEED cells:0,0,64,1 ")
+  sign_in_staff("ann")
+  expect send("ann", ask) == "UNDECIDED"
+  need = announce("new", seabed.header("bar"))
+  expect need == "NEED cells:64,0,64,1"
+
+  set_disk_fault(:slow(1s))
+  _ = write_bytes("new", "{seabed.reply(need) else ""}\n", 100ms)
+  _ = write_bytes("old", "{seabed.with_depth(9, 0, 1).piece("cells:0,0,64,1") else ""}\n", 100ms)
+  wait(pause)
+  answer = send("ann", ask)
+  set_disk_fault(:ok)
+  wait(10s)
+  (answer, announce("again", seabed.header("bar")))
+}
+
+test "a question that's reopened while it's being forgotten still steers" {
+  with_server(() => {
+    expect settle_and_reopen(0ms) == ("UNDECIDED", "NEED cells:0,0,64,1")
+  })
+}
+
 // The listener gives a piece that has begun until its shutdown timeout.
 test "a shutdown doesn't wait for a watcher, and only briefly for a piece that has begun" {
   with_server(() => {

@@ -703,6 +703,13 @@ test "a question that's reopened while it's being forgotten still steers" {
   })
 }
 
+test "an UNDECIDED always steers, wherever it falls among the saves" {
+  with_server(() => {
+    (answer, need) = settle_and_reopen(each(0..16) * 250ms)
+    expect (answer == "UNDECIDED") == (need == "NEED cells:0,0,64,1")
+  })
+}
+
 // The listener gives a piece that has begun until its shutdown timeout.
 test "a shutdown doesn't wait for a watcher, and only briefly for a piece that has begun" {
   with_server(() => {

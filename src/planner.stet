@@ -25,8 +25,8 @@ pub fn Planner.note_refusal(edit self, square: Square) { @refused.add(square) }
 pub fn Planner.next_round(edit self) -> List<Request> {
   // During any wait, the survey may be dropped and announced again. So each read checks afresh.
   @forget_ended_disputes()
-  Survey { questions, .. } = database.state().survey_of(@header)
-  for question in questions {
+  before = database.state().survey_of(@header)
+  for question in before.questions {
     if @stalled.has(question) { continue }
     wanted = searches.run<List<Request>?>(:steering, @header, (survey, patches) => {
       if survey.pieces == 0 { return [:overview] }
@@ -37,7 +37,7 @@ pub fn Planner.next_round(edit self) -> List<Request> {
       if not requests.is_empty() { return requests }
       @stalled.add(question)
     } else {
-      database.change(rules.no_caller(), (state, _) => state.forget(@header, question))
+      database.change(rules.no_caller(), (state, _) => state.forget(@header, question, before))
     }
   }
 

@@ -170,12 +170,16 @@ pub fn State.remember(edit self, name: Name, question: Question) {
   @surveys.put(name, Survey { ..survey, questions: survey.questions + [question] })
 }
 
-pub fn State.forget(edit self, header: Header, question: Question) {
+// Forgets a settled question, unless a dispute since `seen` may have reopened it.
+pub fn State.forget(edit self, header: Header, question: Question, seen: Survey) {
   claim if (old self).is_valid() { @is_valid() and @only_refines(old self) }
   claim identical(@patches, old @patches)
-  claim if succeeds { @surveys.row(header.name)?.questions.has(question) == false }
+  claim if succeeds and (old @surveys).row(header.name) == seen {
+    @surveys.row(header.name)?.questions.has(question) == false
+  }
 
   survey = @survey_of(header)
+  if survey.disputes != seen.disputes { return }
   @surveys.put(header.name, Survey {
     ..survey,
     questions: survey.questions.filter(other => other != question),

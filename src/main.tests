@@ -436,6 +436,17 @@ test "a survey has room for 64 open questions, and a settled one frees its place
   })
 }
 
+test "settled questions leave room, even while an older one is still open" {
+  with_server(() => {
+    need = begin_with_question(slope(), "ASK bar 209 0,0 191,0")
+    for y in 1..64 { expect send("ann", "ASK bar 220 0,0 130,{y}") == "UNDECIDED" }
+
+    _ = play_round("launch", slope(), need)
+    expect send("ann", "ASK bar 220 0,0 130,63").starts_with("OPEN ")
+    expect send("ann", "ASK bar 350 0,0 1,1") == "UNDECIDED"
+  })
+}
+
 // ## Watching
 
 // Returns what has been sent to a connection a second from now.

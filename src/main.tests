@@ -447,6 +447,28 @@ test "settled questions leave room, even while an older one is still open" {
   })
 }
 
+test "a question gets ERR full just when 64 others are undecided" {
+  set_time_limit(120s)
+  with_server(() => {
+    // The overview settles the questions at these places in the line, one way or the other.
+    settled = each<List<Int>>([], [0], [1], [63], [0, 20, 21, 62])
+    (command, required) = each(("ASK", 100), ("WATCH", 500))
+    need = announce("launch", slope().header("bar"))
+    sign_in_staff("ann")
+    for y in 0..64 {
+      expect send("ann", "ASK bar {if settled.has(y) { required } else { 209 }} 0,0 191,{y}")
+        == "UNDECIDED"
+    }
+
+    _ = play_round("launch", slope(), need)
+    for y in 0..=settled.size {
+      sign_in_staff("bo-{y}")
+      expect send("bo-{y}", "{command} bar 350 0,0 1,{y}")
+        == if y < settled.size { "UNDECIDED" } else { "ERR full" }
+    }
+  })
+}
+
 // ## Watching
 
 // Returns what has been sent to a connection a second from now.

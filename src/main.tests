@@ -469,6 +469,19 @@ test "a question gets ERR full just when 64 others are undecided" {
   })
 }
 
+test "several staff can take the places of settled questions at once" {
+  with_server(() => {
+    need = begin_with_question(slope(), "ASK bar 209 0,0 191,0")
+    for y in 1..64 { expect send("ann", "ASK bar 220 0,0 130,{y}") == "UNDECIDED" }
+
+    _ = play_round("launch", slope(), need)
+    for y in 0..3 { sign_in_staff("bo-{y}") }
+
+    expect tasks.map_index(3, y => send("bo-{y}", "ASK bar 350 0,0 1,{y}"))
+      == ["UNDECIDED", "UNDECIDED", "UNDECIDED"]
+  })
+}
+
 // ## Watching
 
 // Returns what has been sent to a connection a second from now.

@@ -47,9 +47,31 @@ fn find_answer(header: Header, question: Question) -> Answer {
 }
 
 fn remember_if_open(header: Header, question: Question, found: Answer) {
-  if found is :undecided(_) and not database.state().survey_of(header).questions.has(question) {
-    database.change(rules.no_caller(), (state, _) => state.remember(header.name, question))
+  if found is not :undecided(_) { return }
+  while not database.state().survey_of(header).questions.has(question) {
+    database.change(
+      rules.no_caller(),
+      (state, _) => state.remember(header.name, question),
+    ) catch Rejection.full {
+      if forget_one_settled(header) { continue }
+      fail Rejection.full
+    }
+
+    return
   }
+}
+
+// Returns false if none is settled. The planner stops at the oldest open question, and so leaves
+// any settled ones behind that.
+fn forget_one_settled(header: Header) -> Bool {
+  survey = database.state().survey_of(header)
+  for question in survey.questions {
+    if find_answer(header, question) is :undecided(_) { continue }
+    database.change(rules.no_caller(), (state, _) => state.forget(header, question, survey))
+    return true
+  }
+
+  false
 }
 
 fn ask(edit connection: listener.Connection, header: Header, question: Question) {

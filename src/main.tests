@@ -688,6 +688,23 @@ test "a late piece from an old connection can't undo the cells that have arrived
   })
 }
 
+test "a contradiction is refused, even if another connection has since split its square" {
+  with_server(() => {
+    stale_need = begin("old", slope())
+    sign_in_staff("ann")
+    expect send("ann", "ASK bar 209 0,0 191,0") == "UNDECIDED"
+    need = announce("new", slope().header("bar"))
+    expect (stale_need, need) == ("NEED cells:128,0,64,64", "NEED quarters:128,0,64,64")
+    _ = play_round("new", slope(), need)
+
+    expect play_round("old", slope().with_depth(130, 5, 3), stale_need).lines().first()
+      == "REFUSED 128,0,64,64"
+    expect send("ann", "ASK bar 100 0,5 130,5") == "UNDECIDED"
+    expect finish("again", slope(), announce("again", slope().header("bar"))) == "DONE"
+    expect_grid("ann", slope())
+  })
+}
+
 // On a slow disk, the survey starts afresh while the server is forgetting a settled question.
 test "a survey that's dropped and announced again between two rounds restarts at its overview" {
   with_server(() => {

@@ -1,3 +1,5 @@
+import random
+
 const square: Square = Square { x: 0, y: 0, width: 2, height: 1 }
 const cells: List<Sounding> = [:depth(4), :depth(6)]
 const wrong_cells: List<Sounding> = [:depth(3), :depth(6)]
@@ -68,4 +70,63 @@ test "a disputed square can only be filled under the same summary, or dropped" {
   expect not is_allowed(wrong_cells, (state, _) => state.patches.remove(key))
   expect is_allowed(wrong_cells, (state, _) => state.patches.put(key, filled))
   expect is_allowed(wrong_cells, (state, _) => state.drop("bar"))
+}
+
+// ## Late pieces
+
+type Level = Int where 0 <= it <= 3
+type Refinement = split | fill | contradict
+
+const block: Square = Square { x: 0, y: 0, width: 7, height: 4 }
+
+fn cells_in(seabed: [Sounding], part: Square) -> List<Sounding> {
+  List.filled_by(part.area(), i => {
+    seabed[block.index_of(Cell { x: part.x + i % part.width, y: part.y + i / part.width })]
+  })
+}
+
+fn piece_of(seabed: [Sounding], part: Square, is_cells: Bool) -> Piece {
+  if is_cells { return :cells(part, cells_in(seabed, part)) }
+  :quarters(part, part.quarters().map(it => summaries.of_cells(it, cells_in(seabed, it))))
+}
+
+// Returns the seabed with a new depth at one of the square's cells.
+fn spoiled(edit rng: random.Rng, seabed: [Sounding], part: Square) -> List<Sounding> {
+  cell = Cell { x: part.x + rng.below(part.width), y: part.y + rng.below(part.height) }
+  var changed = copy seabed
+  changed[block.index_of(cell)] = :depth(9)
+  changed
+}
+
+test "a piece is checked against its summary, whatever has happened to its square since" (
+  levels: [Level; 28],
+  steps: [Refinement; 5],
+  seed: u64,
+  is_cells: Bool,
+) {
+  seabed = levels.map(level => if level == 0 { Sounding.unsurveyed } else { :depth(i32(level)) })
+  overview = summaries.of_cells(block, seabed)
+  header = Header { name: "bar", grid: Grid { width: 7, height: 4 }, checksum: overview.checksum }
+  var state = State.new(), rng = random.new(seed), summarized = Set<Square>()
+  state.announce(header)
+  expect state.receive(header, :overview([overview])) is none
+
+  for step in steps {
+    chosen = rng.choice(state.snapshot("bar").1)?.square else panic("there's always a patch")
+    summarized.add(chosen)
+    sent = if step is :contradict { spoiled(edit rng, seabed, chosen) } else { seabed }
+    _ = state.receive(header, piece_of(sent, chosen, step is :fill))
+  }
+
+  for late in summarized {
+    var honest = copy state, faulty = copy state
+    expect honest.receive(header, piece_of(seabed, late, is_cells)) is none
+    expect faulty.receive(header, piece_of(spoiled(edit rng, seabed, late), late, is_cells)) == late
+
+    // No summary in that square is relied on any more, and nothing else has changed.
+    expect faulty.snapshot("bar").1 == state.snapshot("bar").1.map(patch => {
+      is_inside = late.has(Cell { x: patch.square.x, y: patch.square.y })
+      if is_inside and not patch.is_filled() { patch.disputed() } else { patch }
+    })
+  }
 }

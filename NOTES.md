@@ -24,7 +24,7 @@
 - Only a dispute withdraws an answer, and only a watcher is told. Someone who used `ASK` has to ask again.
 - Open questions steer the upload one at a time, oldest first. They outlast their asker's connection and a restart.
 - A square that's flat, or wholly unsurveyed, is filled in from its summary and never requested.
-- Two connections may upload the same grid at once. A piece for a square that the other has already split or filled is ignored, though one that contradicts a filled square still gets `REFUSED`.
+- Two connections may upload the same grid at once. A piece for a square that the other has already split or filled isn't kept, but still gets `REFUSED` if it contradicts that square's summary. That disputes each part of the square whose cells haven't arrived. A second overview is only checked against the grid's checksum.
 - A name belongs to one grid, known by its size and checksum, until staff drop it. Any launch may resume any survey. If a dropped grid is announced again, a connection that was still sending it starts again at the overview.
 - There's room for 32 surveys, and 64 open questions about each. Past that, a new survey or a new undecided question gets `ERR full`. A watcher whose answer is withdrawn gets `UNDECIDED` first, even if the question then can't be saved. Any `ERR` ends a watch.
 - A connection that's silent for five minutes is closed, unless it's watching.

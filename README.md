@@ -68,7 +68,7 @@ A summary is `shallowest..deepest/checksum`. It has a `?` before the slash if an
 
 A checksum is 16 hex digits. It's the sum, modulo 2^64, of a number for each surveyed cell: SplitMix64's first output for the seed `x << 48 | y << 32 | depth & 0xffffffff`. So quarters add up to their square, and each piece is checked as it arrives.
 
-A piece whose extremes, gaps or checksum differ from its summary's gets `REFUSED square`. The upload goes on without it, and ends with `ERR disputed` in place of `DONE`. The next connection is asked for that square's cells. If it was the summary that was wrong, staff have to drop the survey. Each `NEED` or `DONE` confirms that the earlier pieces which weren't refused are saved.
+A piece whose extremes, gaps or checksum differ from its summary's gets `REFUSED square`. The upload goes on without it, and ends with `ERR disputed` in place of `DONE`. The next connection is asked for that square's cells. If it was the summary that was wrong, staff have to drop the survey. Each `NEED` or `DONE` confirms that the earlier pieces are saved, unless they were refused or were no longer needed.
 
 ## What's proved
 
@@ -77,8 +77,8 @@ An *honest* launch is one whose header and pieces all describe one seabed, as th
 **Routes.** For any seabed that agrees with a survey's stored pieces, an open route is unbroken, joins the two endpoints, and has only surveyed cells of the required depth. If the answer is a barrier, no such route exists. An honest launch's own seabed always agrees, and no stored piece is left off the chart that's searched. The search itself isn't proved, so each route and barrier is checked on every call, and it's those checks that are proved.
 
 **Contradictions.**
-- A square's quarters or cells are refused exactly when they don't add up to its summary, or a flat quarter's checksum is wrong. An overview is checked in the same way against the grid's checksum. A late piece for a square that's already split is ignored without a check.
-- None of a refused piece is stored. Its square is marked as disputed, unless its cells had already arrived, and no other square changes.
+- A square's quarters or cells are refused exactly when they don't add up to its summary, or a flat quarter's checksum is wrong. An overview is checked in the same way against the grid's checksum. If another connection has split the square meanwhile, its summary is rebuilt from its quarters'. That this always works is only tested.
+- None of a refused piece is stored. Its square is marked as disputed, apart from any cells that had already arrived, and nothing outside it changes.
 - No change to the store replaces a summary with anything shallower or deeper, or with a gap that it left out.
 - Until a survey is dropped, a depth that has arrived never changes, and only cells that match its summary clear a disputed square. These two rules are also checked at every save.
 

@@ -129,6 +129,9 @@ pub fn Square.quarters(self) -> List<Square> {
   }
 
   claim @is_tiled_by(result)
+  claim every quarter in result {
+    @width + @height == 2 or quarter.width + quarter.height < @width + @height
+  }
 
   left = (@width + 1) / 2
   top = (@height + 1) / 2

@@ -35,6 +35,19 @@ pub fn Patch.new(square: Square, summary: Summary) -> Patch fails Contradiction 
   patch.filled_with(List.filled(square.area(), sounding))
 }
 
+// Returns a split square as it was before, given the summaries of its quarters.
+pub fn Patch.joined(square: Square, parts: [Summary]) -> Patch {
+  claim every seabed: Seabed {
+    if are_summaries_of(seabed, square.quarters(), parts) { result.is_true_of(seabed) }
+  } by {
+    if are_summaries_of(seabed, square.quarters(), parts) {
+      original.parts_add_up(seabed, square, square.quarters(), parts)
+    }
+  }
+
+  Patch { square, summary: summaries.of_parts(parts), detail: :summarized }
+}
+
 // A summary can only be checked by itself if it says what every cell is.
 pub spec fn is_plausible(square: Square, summary: Summary) -> Bool {
   sounding = summary.only_sounding() else return true

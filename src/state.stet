@@ -212,7 +212,7 @@ pub fn State.announce(edit self, header: Header) {
 // Returns the piece's square if it's refused. That isn't a failure, since the dispute is saved.
 //
 // A launch that reconnects may briefly have two connections, which both get the same requests. So
-// a piece that's no longer needed is ignored.
+// a piece that's no longer needed is only checked.
 pub fn State.receive(edit self, header: Header, piece: Piece) -> Square? {
   claim if (old self).is_valid() { @is_valid() and @only_refines(old self) }
   claim if fails { identical(self, old self) }
@@ -287,16 +287,20 @@ pub fn State.receive(edit self, header: Header, piece: Piece) -> Square? {
       if survey.pieces == 0 { @accept(header.name, proof_only(survey.grid.whole()), large) }
     }
     :quarters(square, parts) => {
-      patch = try @patch(header.name, square)
-      quarters = patch.split(parts) catch _ { return @refuse(header.name, patch) }
+      patch = try @patch_or_joined(header.name, square)
+      quarters = patch.split(parts) catch _ { return @refuse(header.name, square) }
 
       // Only its cells can clear a disputed square, since its quarters could repeat the mistake.
-      if patch.detail is :summarized { @accept(header.name, proof_only(square), quarters) }
+      if @patch(header.name, square)?.detail is some(:summarized) {
+        @accept(header.name, proof_only(square), quarters)
+      }
     }
     :cells(square, cells) => {
-      patch = try @patch(header.name, square)
-      filled = patch.filled_with(cells) catch _ { return @refuse(header.name, patch) }
-      if not patch.is_filled() { @accept(header.name, proof_only(square), [filled]) }
+      patch = try @patch_or_joined(header.name, square)
+      filled = patch.filled_with(cells) catch _ { return @refuse(header.name, square) }
+      if @patch(header.name, square)?.is_filled() == false {
+        @accept(header.name, proof_only(square), [filled])
+      }
     }
   }
 
@@ -305,8 +309,9 @@ pub fn State.receive(edit self, header: Header, piece: Piece) -> Square? {
 
 spec fn State.contradicted_by(self, name: Name, piece: Piece) -> Square? {
   match piece {
-    :quarters(square, parts) if @patch(name, square)?.matches_quarters(parts) == false => square
-    :cells(square, cells) if @patch(name, square)?.matches_cells(cells) == false => square
+    :quarters(square, parts) if @patch_or_joined(name, square)?.matches_quarters(parts) == false =>
+      square
+    :cells(square, cells) if @patch_or_joined(name, square)?.matches_cells(cells) == false => square
     else => none
   }
 }
@@ -314,8 +319,10 @@ spec fn State.contradicted_by(self, name: Name, piece: Piece) -> Square? {
 spec fn State.has_only_disputed(self, before: State, name: Name, square: Square) -> Bool {
   every key: PatchKey {
     @patches.row(key) == match before.patches.row(key) {
-      some(patch) if key == key_of(name, square) and patch.detail is :summarized =>
-        some(patch.disputed())
+      some(patch)
+        if key.0 == name
+          and square.has(Cell { x: key.2, y: key.1 })
+          and patch.detail is :summarized => some(patch.disputed())
       unchanged => unchanged
     }
   }
@@ -328,6 +335,8 @@ spec fn State.holds_summaries(self, name: Name, squares: [Square], parts: [Summa
 
 fn key_of(name: Name, square: Square) -> PatchKey { (name, square.y, square.x) }
 
+fn corner_of(key: PatchKey) -> Cell { Cell { x: key.2, y: key.1 } }
+
 // Returns none if the square has been split.
 fn State.patch(self, name: Name, square: Square) -> Patch? {
   claim (result is not none) == (@patches.row(key_of(name, square))?.square == square)
@@ -335,6 +344,33 @@ fn State.patch(self, name: Name, square: Square) -> Patch? {
 
   patch = try @patches.get(key_of(name, square))
   if patch.square == square { patch } else { none }
+}
+
+// If the square has been split, its quarters still add up to the summary that it had. Returns none
+// if it was never summarized, as when its survey has been dropped and announced again.
+fn State.patch_or_joined(self, name: Name, square: Square) -> Patch? {
+  claim if result is some(patch) { patch.square == square }
+  claim if @patch(name, square) is some(patch) { result == patch }
+  claim every seabed: Seabed {
+    if @is_true_of(seabed, name) and result is some(patch) { patch.is_true_of(seabed) }
+  }
+
+  decreases square.width + square.height
+
+  if @patch(name, square) is some(patch) { return patch }
+  if square.width == 1 and square.height == 1 { return none }
+  quarters = square.quarters()
+  var parts = List<Summary>()
+  for done, quarter in quarters {
+    invariant parts.size == done
+    invariant every seabed: Seabed {
+      if @is_true_of(seabed, name) { original.are_summaries_of(seabed, quarters[..done], parts) }
+    }
+
+    parts.push((try @patch_or_joined(name, quarter)).summary)
+  }
+
+  Patch.joined(square, parts)
 }
 
 pub fn State.is_disputed(self, name: Name, square: Square) -> Bool {
@@ -365,15 +401,33 @@ fn State.accept(edit self, name: Name, place: ProofOnly<Square>, finer: [Patch])
   @surveys.put(name, survey)
 }
 
-fn State.refuse(edit self, name: Name, patch: Patch) -> Square {
-  proved require @patches.row(key_of(name, patch.square)) == patch
+// Disputes the square's summary, or if it has been split, the summaries that add up to it.
+fn State.refuse(edit self, name: Name, square: Square) -> Square {
+  claim result == square and @has_only_disputed(old self, name, square)
   claim if (old self).is_valid() { @is_valid() and @only_refines(old self) }
 
-  if patch.detail is :summarized {
-    survey = @surveys.get(name) else panic("the caller found the survey")
-    @surveys.put(name, Survey { ..survey, disputes: survey.disputes + 1 })
-    @patches.put(key_of(name, patch.square), patch.disputed())
+  var survey = @surveys.get(name) else panic("the caller found the survey")
+  keys = @patches.keys_in(:under(name))
+  for done, key in keys {
+    invariant identical(@surveys, old @surveys)
+    invariant every other: PatchKey {
+      @patches.row(other) == match (old @patches).row(other) {
+        some(patch)
+          if keys[..done].has(other)
+            and square.has(corner_of(other))
+            and patch.detail is :summarized => some(patch.disputed())
+        unchanged => unchanged
+      }
+    }
+
+    if square.has(corner_of(key))
+        and @patches.get(key) is some(patch)
+        and patch.detail is :summarized {
+      @patches.put(key, patch.disputed())
+      survey.disputes += 1
+    }
   }
 
-  patch.square
+  @surveys.put(name, survey)
+  square
 }

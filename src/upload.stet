@@ -1,5 +1,5 @@
 // Pulls a survey from a launch, in rounds. Each NEED line confirms that all of the earlier pieces
-// are on disk, apart from any that were refused.
+// are on disk, apart from any that were refused or no longer needed.
 import server/listener
 import server/rules
 import ./grid { Square }

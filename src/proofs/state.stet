@@ -105,10 +105,10 @@ proof fn true_piece_passes(seabed: Seabed, state: State, header: Header, piece: 
   match piece {
     :overview(parts) =>
       patches.true_overview_is_accepted(seabed, header.grid, header.checksum, parts)
-    :quarters(square, parts) => if state.patch(header.name, square) is some(patch) {
+    :quarters(square, parts) => if state.patch_or_joined(header.name, square) is some(patch) {
       patches.true_quarters_are_accepted(seabed, patch, parts)
     }
-    :cells(square, cells) => if state.patch(header.name, square) is some(patch) {
+    :cells(square, cells) => if state.patch_or_joined(header.name, square) is some(patch) {
       patches.true_cells_are_accepted(seabed, patch, cells)
     }
   }

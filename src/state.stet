@@ -217,6 +217,18 @@ pub fn State.receive(edit self, header: Header, piece: Piece) -> Square? {
   claim if (old self).is_valid() { @is_valid() and @only_refines(old self) }
   claim if fails { identical(self, old self) }
 
+  // A piece only goes to the grid that it was sent for, whose checksum an overview has to match.
+  claim if succeeds {
+    (old @surveys).row(header.name) is some(survey)
+      and survey.grid == header.grid
+      and survey.checksum == header.checksum
+  }
+
+  claim if succeeds and piece is :overview(parts) {
+    summaries.of_parts(parts).checksum == header.checksum
+      and patches.are_plausible(header.grid.large_squares(), parts)
+  }
+
   // A piece is refused exactly when it contradicts its square's summary.
   claim if succeeds { result == (old self).contradicted_by(header.name, piece) }
 

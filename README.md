@@ -2,7 +2,7 @@
 
 A TCP server that pulls a survey launch's depth grid in stages. The launch first sends the shallowest and deepest value in each 64 × 64 square. When harbor staff ask whether a channel of some depth joins two cells, the server requests finer pieces just where that's undecided, and reports a route or a barrier. Then it collects the rest of the grid, shallowest squares first.
 
-On a 2048 × 2048 test estuary with a bar across it, the answer comes after 26 to 51 KB of a 9.5 MB upload.
+On a 2048 × 2048 test estuary with a bar across it, the answer comes after 26 to 51 KB of a 9.5 MB upload. In a maze of that size, each round's search takes up to 0.2 s, and an answer can take thousands of rounds.
 
 ## Running it
 
@@ -78,6 +78,7 @@ An *honest* launch is one whose header and pieces all describe one seabed, as th
 
 **Contradictions.**
 - A square's quarters or cells are refused exactly when they don't add up to its summary, or a flat quarter's checksum is wrong. An overview is checked in the same way against the grid's checksum. If another connection has split the square meanwhile, its summary is rebuilt from its quarters'. That this always works is only tested.
+- A piece is only accepted for the grid that its launch announced.
 - None of a refused piece is stored. Its square is marked as disputed, apart from any cells that had already arrived, and nothing outside it changes.
 - No change to the store replaces a summary with anything shallower or deeper, or with a gap that it left out.
 - Until a survey is dropped, a depth that has arrived never changes, and only cells that match its summary clear a disputed square. These two rules are also checked at every save.
@@ -93,16 +94,16 @@ An *honest* launch is one whose header and pieces all describe one seabed, as th
 
 ### Where the proofs stop
 
-- **A false piece may pass the checks.** The checksum catches accidents and not forgery, and doesn't cover a summary's extremes or gaps. So a summary that hides a shoal can give a wrong `OPEN`, until a finer piece disputes it.
+- **A false piece may pass the checks.** The checksum catches accidents and not forgery, and doesn't cover a summary's extremes, its gaps or its place in a line. So a summary that hides a shoal, or two that are swapped, can give a wrong `OPEN` until a finer piece disputes them, or a wrong `BARRIER`.
 - They take the word of Stet's store for what its tables do. They start from an empty store, and nothing checks that the squares in a data folder cover their grids.
 - They're about the functions that check, store, search and export. Passing values between those and a connection is only tested.
 
 ### What's only tested
 
 - That a question is answered as soon as the pieces allow, that an open route is a shortest one, and that watchers hear of changes.
-- The choice and order of requests, and that an upload comes to an end.
+- The choice and order of requests, which questions are kept, and that an upload comes to an end.
 - That the checksum notices a wrong or misplaced depth.
 - The rest of parsing and printing, checking tokens, and what a stranger is told.
 - Resuming after a cut link or a crash, and connections that act at the same time.
 
-The tests play generated uploads through the whole server, with several questions, false pieces, cut links and power cuts, and compare each request and answer with a slow model. They also inject disk faults, and run grids of the largest size through the built programs.
+The tests play generated uploads through the whole server, with several questions, false pieces, cut links, power cuts and dropped surveys, and compare each request and answer with a slow model. They also inject disk faults, and run grids of the largest size through the built programs.

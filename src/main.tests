@@ -291,6 +291,21 @@ test "a summary that hides a shoal loses its route, and its upload never finishe
   })
 }
 
+// A sum doesn't depend on its order, so only the cells can show that summaries were swapped.
+test "swapped summaries lose their route, and their upload never finishes" {
+  with_server(() => {
+    seabed = Seabed.filled_by(128, 1, (x, _) => i32(1 + x / 64 * 7 + x % 2))
+    overview = seabed.reply(announce("launch", seabed.header("bar"))) else ""
+    need = send("launch", overview.words().list().reversed().join(" "))
+    sign_in_staff("ann")
+    expect send("ann", "ASK bar 8 0,0 1,0") == "OPEN 0,0 1,0"
+
+    expect finish("launch", seabed, need) == "REFUSED 64,0,64,1\nREFUSED 0,0,64,1\nERR disputed"
+    expect send("ann", "ASK bar 8 0,0 1,0") == "UNDECIDED"
+    expect send("ann", "GRID bar") == "ERR incomplete"
+  })
+}
+
 test "a question has to be about cells of a survey" {
   with_server(() => {
     _ = begin("launch", slope())

@@ -374,7 +374,6 @@ fn State.patch_or_joined(self, name: Name, square: Square) -> Patch? {
   quarters = square.quarters()
   var parts = List<Summary>()
   for done, quarter in quarters {
-    invariant parts.size == done
     invariant every seabed: Seabed {
       if @is_true_of(seabed, name) { original.are_summaries_of(seabed, quarters[..done], parts) }
     }

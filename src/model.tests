@@ -4,6 +4,18 @@ import ./launch/seabed { Seabed }
 
 pub type Point = (Int, Int)
 
+// ## Ships
+
+pub fn is_under(beam: Int, dx: Int, dy: Int) -> Bool {
+  max(0, 2 * dx.abs() - 1).pow(2) + max(0, 2 * dy.abs() - 1).pow(2) < beam.pow(2)
+}
+
+// Returns the cells under a ship that's centered on 0,0.
+pub fn footprint(beam: Int) -> List<Point> {
+  around = Area { x: -beam, y: -beam, width: 2 * beam + 1, height: 2 * beam + 1 }
+  around.points().filter(((dx, dy)) => is_under(beam, dx, dy))
+}
+
 // ## Answers
 
 // A picture in which `.` is deep, `#` is blocked and `?` is undecided.

@@ -1,0 +1,48 @@
+// Which cells a ship is over. It's a circle centered on a cell, so its heading doesn't matter.
+import ./grid { Cell, Grid }
+
+pub const max_beam = 255
+
+// The ship's diameter, in cells.
+pub type Beam = Int where 1 <= it <= max_beam
+
+// Just touching a cell doesn't count.
+pub spec fn is_over(beam: Beam, center: Cell, cell: Cell) -> Bool {
+  covers(beam, cell.x - center.x, cell.y - center.y)
+}
+
+spec fn covers(beam: Int, dx: Int, dy: Int) -> Bool {
+  across = max(0, 2 * dx.abs() - 1)
+  down = max(0, 2 * dy.abs() - 1)
+  across * across + down * down < beam * beam
+}
+
+// How many cells the ship reaches from its center, along the center's row or column.
+pub fn radius(beam: Beam) -> Int { beam / 2 }
+
+// Returns whether the whole ship is in the grid.
+pub fn fits(grid: Grid, beam: Beam, center: Cell) -> Bool {
+  claim result == every cell: Cell {
+    if is_over(beam, center, cell) { grid.has(cell) }
+  }
+
+  margin = radius(beam)
+  margin <= center.x < grid.width - margin and margin <= center.y < grid.height - margin
+}
+
+// Returns how far the ship reaches to each side in its center's row, and then in each row further
+// from that. It's the same for columns.
+pub fn half_widths(beam: Beam) -> List<Int> {
+  claim result.size == radius(beam) + 1
+  claim every half_width in result { 0 <= half_width <= radius(beam) }
+  claim every center: Cell, cell: Cell {
+    is_over(beam, center, cell)
+      == ((cell.y - center.y).abs() <= radius(beam)
+        and (cell.x - center.x).abs() <= result[(cell.y - center.y).abs()])
+  }
+
+  List.filled_by(radius(beam) + 1, rows_away => {
+    gap = max(0, 2 * rows_away - 1)  // in half cells, from the center to that row's nearer edge
+    ((beam * beam - gap * gap - 1).isqrt() + 1) / 2
+  })
+}

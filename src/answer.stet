@@ -1,19 +1,23 @@
-// Decides whether a deep channel joins two cells, from what has arrived so far.
+// Decides whether a channel that's deep and wide enough joins two cells, from what has arrived so
+// far.
 import ./chart { Chart }
 import ./grid { Cell, Grid }
 import ./original { Seabed, sounding_at }
 import ./patch { Patch }
 import ./search { Reach }
+import ./ship { Beam }
 import ./summary { Depth, Verdict }
 
-pub data Question { required: Depth, from: Cell, to: Cell }
+pub data Question { required: Depth, from: Cell, to: Cell, beam: Beam = 1 }
 
 pub type Answer =
-  | open(List<Cell>)       // a route through proven cells
-  | barrier(List<Cell>)    // blocked cells that any route would have to cross
-  | undecided(List<Cell>)  // the possible route with the fewest unproven cells
+  | open(List<Cell>)       // a route for the ship's center, with proven cells under the ship
+  | barrier(List<Cell>)    // blocked cells that the ship would have to come over
+  | undecided(List<Cell>)  // the possible route with the fewest unproven places
 
-pub fn Question.fits(self, grid: Grid) -> Bool { grid.has(@from) and grid.has(@to) }
+pub fn Question.fits(self, grid: Grid) -> Bool {
+  ship.fits(grid, @beam, @from) and ship.fits(grid, @beam, @to)
+}
 
 pub fn of(grid: Grid, patches: [Patch], question: Question) -> Answer {
   require question.fits(grid)
@@ -32,6 +36,17 @@ pub fn of(grid: Grid, patches: [Patch], question: Question) -> Answer {
     }
   }
 
+  // A barrier's cells are real shoals and gaps, and would stop the ship by themselves.
+  claim every seabed: Seabed {
+    if could_be(seabed, patches) and result is :barrier(wall) {
+      every cell in wall {
+        grid.has(cell) and not sounding_at(seabed, cell).is_deep(question.required)
+      }
+    }
+  }
+
+  claim if result is :barrier(wall) { stops_the_ship(grid, question, wall) }
+
   decide(Chart.of(grid, patches, question.required), question)
 }
 
@@ -44,13 +59,41 @@ pub spec fn could_be(seabed: Seabed, patches: [Patch]) -> Bool {
   }
 }
 
-spec fn is_channel(seabed: Seabed, grid: Grid, question: Question, route: [Cell]) -> Bool {
-  is_route(grid, question, route) and every cell in route {
-    sounding_at(seabed, cell) is :depth(depth) and depth >= question.required
+pub spec fn is_channel(seabed: Seabed, grid: Grid, question: Question, route: [Cell]) -> Bool {
+  is_route(grid, question, route) and every center in route {
+    every cell: Cell {
+      if ship.is_over(question.beam, center, cell) {
+        grid.has(cell) and sounding_at(seabed, cell) is :depth(depth) and depth >= question.required
+      }
+    }
   }
 }
 
 pub fn decide(chart: Chart, question: Question) -> Answer {
+  require question.fits(chart.grid)
+  claim if result is :open(route) {
+    is_route(chart.grid, question, route)
+      and every center in route { chart.is_deep_under(question.beam, center) }
+  }
+
+  claim if result is :barrier(wall) {
+    stops_the_ship(chart.grid, question, wall)
+      and every cell in wall { chart.grid.has(cell) and chart.at(cell) == :blocked }
+  }
+
+  // Such a ship is only over its center, and widening the chart would just take time.
+  if question.beam == 1 { return decide_for_center(chart, question) }
+
+  found = decide_for_center(chart.for_ship(question.beam), question)
+  :barrier(wall) = found else return found
+
+  // Where the ship would stick out, it's the grid's edge that stops it, and not a shoal.
+  aground = wall.filter(center => ship.fits(chart.grid, question.beam, center))
+  :barrier(chart.blocked_under(question.beam, aground))
+}
+
+// Takes a chart of the places for the ship's center, and so a barrier is made of those.
+fn decide_for_center(chart: Chart, question: Question) -> Answer {
   require question.fits(chart.grid)
   claim if result is :open(route) {
     is_route(chart.grid, question, route) and every cell in route { chart.at(cell) == :deep }
@@ -103,6 +146,19 @@ fn check_route(grid: Grid, question: Question, cells: [Cell]) -> Bool {
 
 // ## Barriers
 
+// Returns whether a ship that stays in the grid comes over the wall, whatever route it takes.
+spec fn stops_the_ship(grid: Grid, question: Question, wall: [Cell]) -> Bool {
+  every route: [Cell] {
+    if is_route(grid, question, route) {
+      any center in route {
+        any cell: Cell {
+          ship.is_over(question.beam, center, cell) and (wall.has(cell) or not grid.has(cell))
+        }
+      }
+    }
+  }
+}
+
 pub spec fn stops_every_route(grid: Grid, question: Question, wall: [Cell]) -> Bool {
   every route: [Cell] {
     if is_route(grid, question, route) {
@@ -112,17 +168,17 @@ pub spec fn stops_every_route(grid: Grid, question: Question, wall: [Cell]) -> B
 }
 
 // All of the cells that border the near side are blocked. This keeps just those that also face the
-// far side, which leaves out islands.
+// far side, which leaves out islands. The far side can't get to an island along the grid's edge,
+// where the ship doesn't fit.
 fn find_barrier(chart: Chart, question: Question, near_side: Reach) -> List<Cell> {
   claim stops_every_route(chart.grid, question, result)
   claim every cell in result { chart.at(cell) == :blocked }
 
-  far_side = search.spread(
-    chart.grid,
-    question.to,
-    question.from,
-    cell => if near_side.borders(cell) { Verdict.blocked } else { Verdict.deep },
-  )
+  far_side = search.spread(chart.grid, question.to, question.from, cell => {
+    is_beyond = ship.fits(chart.grid, question.beam, cell) and not near_side.borders(cell)
+    if is_beyond { Verdict.deep } else { Verdict.blocked }
+  })
+
   wall = border_of(chart.grid, far_side)
   is_sealed = far_side.has(question.to)
     and not far_side.has(question.from)

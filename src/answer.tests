@@ -20,13 +20,10 @@ fn chart_of(rows: [Str]) -> Chart {
 }
 
 // Asks for a route from the top left to the top right, and draws the answer's cells as `*`.
-fn answer_to(rows: [Str]) -> (Text, List<Text>) {
-  to = Cell { x: rows[0].size - 1, y: 0 }
-  (kind, cells) = match decide(chart_of(rows), Question {
-    required: 5,
-    from: Cell { x: 0, y: 0 },
-    to,
-  }) {
+fn answer_to(rows: [Str], beam: Beam = 1) -> (Text, List<Text>) {
+  from = Cell { x: beam / 2, y: beam / 2 }
+  to = Cell { ..from, x: rows[0].size - 1 - beam / 2 }
+  (kind, cells) = match decide(chart_of(rows), Question { required: 5, from, to, beam }) {
     :open(route) => ("open", route)
     :barrier(wall) => ("barrier", wall)
     :undecided(route) => ("undecided", route)
@@ -74,10 +71,10 @@ test "the check refuses a route with a jump, a diagonal, a wrong end or a cell o
   expect not check_route(Grid { width: 2, height: 2 }, question, route)
 }
 
-fn expect_as_in_model(rows: [Text], from: Cell, to: Cell) {
-  found = decide(chart_of(rows.map(row => row[..])), Question { required: 5, from, to })
+fn expect_as_in_model(rows: [Text], from: Cell, to: Cell, beam: Beam = 1) {
+  found = decide(chart_of(rows.map(row => row[..])), Question { required: 5, from, to, beam })
   picture = rows.map(row => copy row.bytes)
-  model.expect_answer(picture, (from.x, from.y), (to.x, to.y), protocol.answer_line(found))
+  model.expect_answer(picture, (from.x, from.y), (to.x, to.y), beam, protocol.answer_line(found))
 }
 
 test "every chart of nine cells gets the model's answer" {
@@ -95,4 +92,59 @@ test "an open route through a maze is a shortest one" (seed: u64) {
     List.filled_by(12, _ => List.filled_by(12, _ => ["#", "?", "."][min(rng.below(8), 2)]).join(""))
   ends = List.filled_by(2, _ => Cell { x: rng.below(12), y: rng.below(12) })
   expect_as_in_model(rows, ends[0], ends[1])
+}
+
+// ## Wider ships
+
+test "a wide ship keeps its distance from a shoal, and from an undecided cell" {
+  mark = each("#", "?")
+  expect answer_to(["...{mark}...", ".......", ".......", "......."], 3)
+    == ("open", ["...{mark}...", ".*...*.", ".*****.", "......."])
+}
+
+test "a wide ship's barrier has only the blocked cells that one more step would bring it over" {
+  expect answer_to(["...##...", "...?#...", "...##..."], 3)
+    == ("barrier", ["...*#...", "...?#...", "...*#..."])
+}
+
+test "a ship that's blocked at an endpoint gets the cells under it, at the first one if it's both" {
+  expect answer_to(["#.....#", "...#...", ".#....."], 3)
+    == ("barrier", ["*.....#", "...#...", ".*....."])
+  expect answer_to(["?.....#", "...#...", "....#.."], 3)
+    == ("barrier", ["?.....*", "...#...", "....*.."])
+}
+
+test "a shoal at the grid's edge is an island, even if the ship can't pass between them" {
+  rows = List.filled_by(12, y => if y == 10 {
+    "......#.........#......"
+  } else {
+    "................#......"
+  })
+
+  (kind, picture) = answer_to(rows.map(row => row[..]), each(2, 3, 4, 5))
+  expect kind == "barrier" and picture[10] == "......#.........*......"
+}
+
+type SmallBeam = Int where 1 <= it <= 8
+
+test "a ship of any beam gets the model's answer among scattered shoals" (
+  seed: u64,
+  beam: SmallBeam,
+) {
+  var rng = random.new(seed)
+  for _ in 0..10 {
+    (width, height) = (beam + 1 + rng.below(20), beam + 1 + rng.below(20))
+    sparseness = 3 + rng.below(6 * beam * beam)
+    rows = List.filled_by(height, _ => {
+      List.filled_by(width, _ => ["#", "#", "?", "."][min(rng.below(sparseness + 2), 3)]).join("")
+    })
+
+    margin = beam / 2
+    ends = List.filled_by(2, _ => Cell {
+      x: margin + rng.below(width - 2 * margin),
+      y: margin + rng.below(height - 2 * margin),
+    })
+
+    expect_as_in_model(rows, ends[0], ends[1], beam)
+  }
 }

@@ -21,6 +21,39 @@ pub fn footprint(beam: Int) -> List<Point> {
 // A picture in which `.` is deep, `#` is blocked and `?` is undecided.
 type Picture = List<List<u8>>
 
+// Marks each cell with the worst that's under a ship there, or with a space if it would stick out.
+fn for_ship(picture: Picture, beam: Int) -> Picture {
+  under = footprint(beam)
+  List.filled_by(picture.size, y => List.filled_by(picture[y].size, x => {
+    var worst: u8 = '.'
+    for (dx, dy) in under {
+      mark = picture.get(y + dy)?.get(x + dx) else return u8(' ')
+      if worst != '#' and mark != '.' { worst = mark }
+    }
+
+    worst
+  }))
+}
+
+fn beside(point: Point) -> [Point; 4] {
+  (x, y) = point
+  [(x + 1, y), (x - 1, y), (x, y + 1), (x, y - 1)]
+}
+
+fn mark_at(picture: Picture, point: Point) -> u8 { picture.get(point.1)?.get(point.0) else ' ' }
+
+// Marks with `*` each cell that can be reached across the given marks.
+fn flooded(picture: Picture, marks: Str, from: Point) -> Picture {
+  var wet = copy picture, pending: List<Point> = [from]
+  while pending.pop() is some(point) {
+    if not marks.has(mark_at(wet, point)) { continue }
+    wet[point.1][point.0] = '*'
+    pending.extend(beside(point))
+  }
+
+  wet
+}
+
 // Returns how many cells are on a shortest route that only crosses the given marks.
 fn shortest(picture: Picture, marks: Str, from: Point, to: Point) -> Int? {
   var left = copy picture, frontier: List<Point> = [from], length = 1
@@ -31,7 +64,7 @@ fn shortest(picture: Picture, marks: Str, from: Point, to: Point) -> Int? {
       if not marks.has(mark) { continue }
       if (x, y) == to { return length }
       left[y][x] = ' '
-      next.extend([(x + 1, y), (x - 1, y), (x, y + 1), (x, y - 1)])
+      next.extend(beside((x, y)))
     }
 
     frontier = next
@@ -45,23 +78,57 @@ fn numbers_in(word: Str) -> List<Int> {
   word.split(',').map(number => number.to_int() else panic("not a number: {word}"))
 }
 
-pub fn expect_answer(picture: Picture, from: Point, to: Point, line: Str) {
+// Returns the places where the ship is stopped.
+fn stopped_at(places: Picture, from: Point, to: Point) -> List<Point> {
+  for end in [from, to] {
+    if mark_at(places, end) == '#' { return [end] }
+  }
+
+  near = flooded(places, ".?", from)
+  rim = points_of(places).filter(point => {
+    mark_at(near, point) == '#' and beside(point).any(other => mark_at(near, other) == '*')
+  })
+
+  // An island is a part of the rim that can't be seen from the second endpoint's side.
+  var fenced = copy places
+  for (x, y) in rim { fenced[y][x] = ' ' }
+
+  far = flooded(fenced, ".?#", to)
+  rim.filter(point => beside(point).any(other => mark_at(far, other) == '*'))
+}
+
+fn points_of(picture: Picture) -> List<Point> {
+  Area { x: 0, y: 0, width: picture[0].size, height: picture.size }.points()
+}
+
+pub fn expect_answer(picture: Picture, from: Point, to: Point, beam: Int, line: Str) {
+  places = for_ship(picture, beam)
+  if mark_at(places, from) == ' ' or mark_at(places, to) == ' ' {
+    expect line == "ERR outside"
+    return
+  }
+
   words = line.words().list()
   cells = words[1..].map(numbers_in).map(numbers => (numbers[0], numbers[1]))
-  if shortest(picture, ".", from, to) is some(length) {
+  if shortest(places, ".", from, to) is some(length) {
     expect words[0] == "OPEN"
     expect cells.size == length and cells.first() == from and cells.last() == to
-    expect cells.all(((x, y)) => picture[y][x] == '.')
+    expect cells.all(((x, y)) => places[y][x] == '.')
     for i, (x, y) in cells[1..] { expect (x - cells[i].0).abs() + (y - cells[i].1).abs() == 1 }
-  } else if shortest(picture, ".?", from, to) is none {
+  } else if shortest(places, ".?", from, to) is none {
     expect words[0] == "BARRIER"
-    expect cells.all(((x, y)) => picture[y][x] == '#')
+    ship = footprint(beam)
+    under = Set.of(
+      stopped_at(places, from, to).flat_map(((x, y)) => ship.map(((dx, dy)) => (x + dx, y + dy)))
+    )
+    expect cells
+      == points_of(picture).filter(point => mark_at(picture, point) == '#' and under.has(point))
 
-    // The barrier has to stop every route by itself.
-    var around = copy picture
-    for (x, y) in cells { around[y][x] = ' ' }
+    // The barrier has to stop the ship by itself.
+    var alone = picture.map(row => List.filled(row.size, u8('.')))
+    for (x, y) in cells { alone[y][x] = '#' }
 
-    expect shortest(around, ".?#", from, to) is none
+    expect shortest(for_ship(alone, beam), ".", from, to) is none
   } else {
     expect line == "UNDECIDED"
   }
@@ -169,7 +236,7 @@ fn Model.picture(self, required: i32) -> Picture {
 }
 
 pub fn Model.expect_answer_to(self, ask: Ask, line: Str) {
-  expect_answer(@picture(ask.required), ask.from, ask.to, line)
+  expect_answer(@picture(ask.required), ask.from, ask.to, 1, line)
 }
 
 fn Model.is_undecided(self, ask: Ask) -> Bool {

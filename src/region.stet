@@ -11,6 +11,16 @@ pub fn Region.of(grid: Grid, includes: fn(Cell) -> Bool) -> Region {
   Region { grid, rows }
 }
 
+pub fn Region.of_cells(grid: Grid, cells: [Cell]) -> Region {
+  claim result.grid == grid
+  claim every cell: Cell { result.has(cell) == cells.has(cell) }
+
+  var region = Region.of(grid, _ => false)
+  for cell in cells { region.rows[cell.y][cell.x] = true }
+
+  region
+}
+
 pub fn Region.has(self, cell: Cell) -> Bool { @grid.has(cell) and @rows[cell.y][cell.x] }
 
 // Returns the places where a ship would be over some cell of the region. Those are also the cells

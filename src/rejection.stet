@@ -9,4 +9,4 @@ pub type Rejection =
   | contradiction  // The overview doesn't agree with itself, or with the grid's checksum.
   | disputed       // The upload can't finish, because some of its pieces were refused.
   | incomplete     // The survey hasn't all arrived yet.
-  | outside        // An endpoint isn't in the grid.
+  | outside        // The ship wouldn't be wholly in the grid at an endpoint.

@@ -149,3 +149,42 @@ test "a question only stops steering when this launch can't settle it" (marks: [
   expect (wanted else []).is_empty() == not marks.has(:unknown)
   expect (wanted else []).all(request => request is :cells(square) and marks[square.y] is :unknown)
 }
+
+// Each mark is for a square of a bar, as above, and a ship needs as many in a row as it covers.
+test "a wide ship's question steers to its whole width, until this launch can't settle it" (
+  marks: [Mark; 12],
+  is_wider: Bool,
+) {
+  var patches = List<Patch>(), refused = Set<Square>()
+  for y, mark in marks {
+    bar = Square { x: 6, y, width: 2, height: 1 }
+    if mark is :refused { refused.add(bar) }
+    patch = patch_of(bar, 1, if mark is :shoal { 2 } else { 9 })
+    for x in 0..14 by 2 {
+      patches.push(
+        if x != bar.x {
+          patch_of(Square { ..bar, x }, 9, 9)
+        } else if mark is :refused {
+          patch.disputed()
+        } else {
+          patch
+        }
+      )
+    }
+  }
+
+  beam = if is_wider { 5 } else { 3 }
+  question = Question { required: 5, from: Cell { x: 2, y: 2 }, to: Cell { x: 11, y: 2 }, beam }
+  wanted = steering.requests_for(Grid { width: 14, height: 12 }, patches, question, refused)
+  gaps = List.filled_by(13 - beam, y => y).filter(y => not marks[y..y + beam].has(:shoal))
+  expect (wanted is none) == gaps.is_empty()
+
+  requests = wanted else []
+  expect requests.all(request => request is :cells(square) and marks[square.y] is :unknown)
+  expect Set.of(requests).size == requests.size
+
+  // It steers if this launch could open some gap, and asks for a whole gap's squares at once.
+  usable = gaps.filter(y => not marks[y..y + beam].has(:refused))
+  expect usable.is_empty() or not requests.is_empty()
+  if usable == gaps and not gaps.is_empty() { expect requests.size >= beam }
+}

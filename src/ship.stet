@@ -46,3 +46,27 @@ pub fn half_widths(beam: Beam) -> List<Int> {
     ((beam * beam - gap * gap - 1).isqrt() + 1) / 2
   })
 }
+
+// Visits the cells that a ship comes over along a route: those under it at the start, and then
+// those that each step adds. A cell comes up again if the ship leaves it and returns.
+pub fn sweep(beam: Beam, route: [Cell], visit: fn(Cell)) {
+  start = route.first() else return
+  rows = half_widths(beam)
+  reach = radius(beam)
+  for dy in -reach..=reach {
+    half_width = rows[dy.abs()]
+    for dx in -half_width..=half_width { visit(Cell { x: start.x + dx, y: start.y + dy }) }
+  }
+
+  for i in 1..route.size {
+    center = route[i]
+    (step_x, step_y) = (center.x - route[i - 1].x, center.y - route[i - 1].y)
+    for aside in -reach..=reach {
+      ahead = rows[aside.abs()]
+      visit(Cell {
+        x: center.x + ahead * step_x + aside * step_y,
+        y: center.y + ahead * step_y + aside * step_x,
+      })
+    }
+  }
+}

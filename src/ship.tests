@@ -27,3 +27,21 @@ test "a ship fits just where all of its cells are in the grid" {
 
   expect not fits(grid, beam, Cell { x: each(Int.min_value(), Int.max_value()), y: 3 })
 }
+
+type SmallBeam = Int where 1 <= it <= 12
+type Heading = Int where 0 <= it <= 3
+
+test "a sweep visits just the cells under the ship along its route" (
+  beam: SmallBeam,
+  steps: [Heading; 12],
+) {
+  var route: List<Cell> = [Cell { x: 20, y: 30 }], visited = Set<Cell>()
+  for i, step in steps { route.push(route[i].neighbors()[step]) }
+
+  sweep(beam, route, cell => { visited.add(cell) })
+  under = model.footprint(beam)
+  expect visited == Set.of(route.flat_map(center => under.map(((dx, dy)) => Cell {
+    x: center.x + dx,
+    y: center.y + dy,
+  })))
+}

@@ -4,6 +4,7 @@ import ./chart { Chart }
 import ./grid { Cell, Grid, Square }
 import ./patch as patching { Patch }
 import ./search
+import ./ship { Beam }
 import ./state { Request }
 
 // The first route's squares are the likeliest to matter. The others save round trips when there's a
@@ -14,8 +15,9 @@ const max_requests = 32
 // Below this many cells, quarters would save too little to be worth another round.
 const max_area_sent_whole = 64
 
-// Requests the undecided squares on a few possible routes that share none. Returns none if the
-// question is settled, and no requests if it's only waiting on squares that were refused.
+// Requests the undecided squares under the ship on a few possible routes that share none. Returns
+// none if the question is settled, and no requests if it's only waiting on squares that were
+// refused.
 pub fn requests_for(
   grid: Grid,
   patches: [Patch],
@@ -27,10 +29,9 @@ pub fn requests_for(
 
   var route = first_route
   for route_number in 1..=routes_per_round {
-    for patch in undecided_along(route, chart, patches) {
+    for patch in rule_out_undecided(edit chart, patches, question.beam, route) {
       if not refused.has(patch.square) { requests.push(request_for(patch)) }
       if requests.size == max_requests { return requests }
-      chart.rule_out(patch.square)
     }
 
     if route_number == routes_per_round { break }
@@ -40,24 +41,34 @@ pub fn requests_for(
       for square in refused { chart.rule_out(square) }
     }
 
-    reach = search.spread(grid, question.from, question.to, cell => chart.at(cell))
-    route = reach.way_to(question.to) else break
+    route = possible_route(chart, question) else break
   }
 
   requests
 }
 
-// The shallowest come first, since they're the likeliest to block the route.
-fn undecided_along(route: [Cell], chart: Chart, patches: [Patch]) -> List<Patch> {
-  var found = Map<Square, Patch>(), latest: Square? = none
-  for cell in route {
-    if chart.at(cell) is not :undecided or latest?.has(cell) == true { continue }
-    patch = patching.covering(patches, cell) else panic("the patches cover the grid")
-    found[patch.square] = patch
-    latest = patch.square
-  }
+fn possible_route(chart: Chart, question: Question) -> List<Cell>? {
+  places = if question.beam == 1 { chart } else { chart.for_ship(question.beam) }
+  search.spread(chart.grid, question.from, question.to, cell => places.at(cell)).way_to(question.to)
+}
 
-  found.values().sorted_by(patch => {
+// Rules out the undecided squares that the ship comes over, and returns their patches. The
+// shallowest come first, since they're the likeliest to block the route.
+fn rule_out_undecided(
+  edit chart: Chart,
+  patches: [Patch],
+  beam: Beam,
+  route: [Cell],
+) -> List<Patch> {
+  var found = List<Patch>()
+  ship.sweep(beam, route, cell => {
+    if chart.at(cell) is not :undecided { return }
+    patch = patching.covering(patches, cell) else panic("the patches cover the grid")
+    chart.rule_out(patch.square)
+    found.push(patch)
+  })
+
+  found.sorted_by(patch => {
     patch.summary.span?.shallowest else panic("a square with no soundings is never undecided")
   })
 }

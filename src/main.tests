@@ -652,6 +652,144 @@ test "a watcher hears of a new answer at once, whatever the disk does next" {
   })
 }
 
+// ## Beams
+
+// Column 7 is a shoal, apart from a gap of three cells.
+fn gut() -> Seabed {
+  Seabed.filled_by(15, 9, (x, y) => if x == 7 and not (3 <= y <= 5) { 20 } else { 100 })
+}
+
+fn gap() -> Seabed { Seabed.filled_by(9, 9, (_, _) => 100).with_depth(6, 6, none) }
+
+// There's a rock just inside the last large square, and a shallower one in the square beside that.
+fn rock() -> Seabed {
+  Seabed.filled_by(128, 128, (_, _) => 100).with_depth(100, 66, 20).with_depth(5, 120, 5)
+}
+
+// The route that stops just short of the rock's square.
+fn toward_rock() -> Text { "OPEN {List.filled_by(53, i => "100,{10 + i}").join(" ")}" }
+
+// Uploads all of a seabed, and signs in staff.
+fn upload_whole(seabed: Seabed) {
+  expect finish("launch", seabed, begin("launch", seabed)) == "DONE"
+  sign_in_staff("ann")
+}
+
+test "a gap of three cells lets beam 3 through, and is a barrier to beam 4" {
+  with_server(() => {
+    upload_whole(gut())
+    for beam in [" 3", " 2", " 1", ""] {
+      expect send("ann", "ASK bar 50 3,4 11,4{beam}")
+        == "OPEN 3,4 4,4 5,4 6,4 7,4 8,4 9,4 10,4 11,4"
+    }
+
+    expect send("ann", "ASK bar 50 3,4 11,4 4") == "BARRIER 7,1 7,2 7,6 7,7"
+    expect send("ann", "WATCH bar 50 3,4 11,4 4") == "BARRIER 7,1 7,2 7,6 7,7\nCOMPLETE"
+  })
+}
+
+test "a wide ship goes through the middle of a gap, and has to stay in the grid" {
+  with_server(() => {
+    upload_whole(gut())
+    expect send("ann", "ASK bar 50 3,3 11,3") == "OPEN 3,3 4,3 5,3 6,3 7,3 8,3 9,3 10,3 11,3"
+    detour = send("ann", "ASK bar 50 3,3 11,3 3")
+    expect detour.starts_with("OPEN ")
+      and detour.count(",") == 11
+      and detour.contains(" 6,4 7,4 8,4 ")
+
+    expect send("ann", "ASK bar 50 1,4 11,4 3")
+      == "OPEN 1,4 2,4 3,4 4,4 5,4 6,4 7,4 8,4 9,4 10,4 11,4"
+    for ends in ["1,4 11,4", "11,4 1,4", "3,4 13,4", "3,1 11,4", "3,4 11,7", "7,2 11,7"] {
+      expect send("ann", "ASK bar 50 {ends} 4") == "ERR outside"
+      expect send("ann", "WATCH bar 50 {ends} 4") == "ERR outside"
+    }
+
+    expect send("ann", "ASK bar 50 3,4 11,4 255") == "ERR outside"
+  })
+}
+
+test "a beam is one whole number from 1 to 255" {
+  with_server(() => {
+    upload_whole(gut())
+    beam = each("0", "256", "2.5", "-1", "wide", "3 3", "18446744073709551619")
+    expect send("ann", "{each("ASK", "WATCH")} bar 50 3,4 11,4 {beam}") == "ERR bad"
+  })
+}
+
+test "a ship is round, and is never over an unsurveyed cell" {
+  with_server(() => {
+    upload_whole(gap())
+    expect send("ann", "ASK bar 50 4,4 4,4 4") == "OPEN 4,4"
+    expect send("ann", "ASK bar 50 4,4 4,4 5") == "BARRIER 6,6"
+  })
+}
+
+test "a ship that overhangs an undecided square waits for it" {
+  with_server(() => {
+    need = begin("launch", rock())
+    sign_in_staff("ann")
+    expect send("ann", "ASK bar 50 100,10 100,62 3") == toward_rock()
+    expect send("ann", "ASK bar 50 100,10 100,62 4") == "UNDECIDED"
+
+    expect finish("launch", rock(), need) == "DONE"
+    expect send("ann", "ASK bar 50 100,10 100,62 7") == toward_rock()
+    expect send("ann", "ASK bar 50 100,10 100,62 8") == "BARRIER 100,66"
+  })
+}
+
+test "a question keeps its beam over a restart, and steers to a square that its center never enters" {
+  with_server(() => {
+    ask = "ASK bar 50 100,10 100,62 7"
+    upload_whole(rock())
+    expect send("ann", "DROP bar") == "OK"
+    expect announce("second", rock().header("bar")) == "NEED overview"
+    expect send("ann", ask) == "UNDECIDED"
+
+    power_loss()
+    start([])
+    var need = begin("third", rock())
+    expect need == "NEED quarters:64,64,64,64"
+    while need != "NEED cells:0,64,64,64" {
+      expect not need.contains(":0,")
+      need = play_round("third", rock(), need)
+    }
+
+    sign_in_staff("bo")
+    expect send("bo", ask) == toward_rock()
+  })
+}
+
+test "a dispute under the ship withdraws its route, and not a narrower ship's" {
+  with_server(() => {
+    need = begin("launch", rock())
+    for (watcher, beam) in [("ann", 7), ("bo", 3)] {
+      sign_in_staff(watcher)
+      expect send(watcher, "WATCH bar 20 100,10 100,62 {beam}") == toward_rock()
+    }
+
+    expect play_round("launch", rock(), need) == "NEED cells:64,64,64,64"
+    expect play_round("launch", rock().with_depth(100, 66, 3), "NEED cells:64,64,64,64")
+      == "REFUSED 64,64,64,64\nERR disputed"
+    expect [news("ann"), news("bo")] == ["UNDECIDED", ""]
+
+    expect finish("again", rock(), announce("again", rock().header("bar"))) == "DONE"
+    expect [news("ann"), news("bo")] == ["{toward_rock()}\nCOMPLETE", "COMPLETE"]
+  })
+}
+
+test "questions that differ only in beam each take one of the 64 places" {
+  with_server(() => {
+    expect announce("launch", rock().header("bar")) == "NEED overview"
+    sign_in_staff("ann")
+    for beam in 1..=64 {
+      expect send("ann", "ASK bar 50 64,64 64,65 {beam}") == "UNDECIDED"
+    }
+
+    expect send("ann", "ASK bar 50 64,64 64,65 65") == "ERR full"
+    expect send("ann", "ASK bar 50 64,64 64,65") == "UNDECIDED"
+  })
+}
+
 // ## Races and failures
 
 // Two large squares, with a shoal in the second that a question has to look into.
@@ -841,7 +979,7 @@ table Shape | max_width: Int | max_height: Int {
   block     | 140            | 140
 }
 
-type Step = ask | honest_round | false_piece | cut_link | power_cut | start_over
+type Step = ask | ask_wide | honest_round | false_piece | cut_link | power_cut | start_over
 type Steps = List<Step> where it.size <= 14
 
 // The seabed has ten levels, at any depths. Its open water has the deeper five, and it's crossed by
@@ -961,13 +1099,25 @@ fn Upload.start_over(edit self) {
   if @said != "NEED overview" { @hear(play_round(@launch(), @model.seabed, @said)) }
 }
 
+// The beam is cut down to one that fits the grid.
+fn Upload.ask(edit self, wanted_beam: Int) {
+  (width, height) = (@model.seabed.width, @model.seabed.height)
+  beam = min(wanted_beam, (min(width, height) - 1) / 2 * 2 + 1)
+  margin = beam / 2
+  ends = List.filled_by(
+    2,
+    _ => (margin + @rng.below(width - 2 * margin), margin + @rng.below(height - 2 * margin)),
+  )
+
+  // At the deeper levels the open water is a maze, with no room for a wide ship.
+  required = @levels[@rng.below(if beam == 1 { 10 } else { 7 })]
+  @model.ask(Ask { required, from: ends[0], to: ends[1], beam })
+}
+
 fn Upload.take_step(edit self, step: Step) {
   match step {
-    :ask => {
-      ends =
-        List.filled_by(2, _ => (@rng.below(@model.seabed.width), @rng.below(@model.seabed.height)))
-      @model.ask(Ask { required: @levels[@rng.below(10)], from: ends[0], to: ends[1] })
-    }
+    :ask => @ask(1)
+    :ask_wide => @ask(2 + @rng.below(4))
     :power_cut => {
       power_loss()
       start([])

@@ -136,9 +136,12 @@ pub fn expect_answer(picture: Picture, from: Point, to: Point, beam: Int, line: 
 
 // ## Uploads
 
-pub data Ask { required: i32, from: Point, to: Point }
+pub data Ask { required: i32, from: Point, to: Point, beam: Int }
 
-pub fn Ask.line(self) -> Text { "ASK bar {@required} {@from.0},{@from.1} {@to.0},{@to.1}" }
+pub fn Ask.line(self) -> Text {
+  words = "ASK bar {@required} {@from.0},{@from.1} {@to.0},{@to.1}"
+  if @beam == 1 { words } else { "{words} {@beam}" }
+}
 
 pub data Area { x: Int, y: Int, width: Int, height: Int }
 
@@ -236,20 +239,20 @@ fn Model.picture(self, required: i32) -> Picture {
 }
 
 pub fn Model.expect_answer_to(self, ask: Ask, line: Str) {
-  expect_answer(@picture(ask.required), ask.from, ask.to, 1, line)
+  expect_answer(@picture(ask.required), ask.from, ask.to, ask.beam, line)
 }
 
 fn Model.is_undecided(self, ask: Ask) -> Bool {
-  picture = @picture(ask.required)
-  shortest(picture, ".", ask.from, ask.to) is none
-    and shortest(picture, ".?", ask.from, ask.to) is not none
+  places = for_ship(@picture(ask.required), ask.beam)
+  shortest(places, ".", ask.from, ask.to) is none
+    and shortest(places, ".?", ask.from, ask.to) is not none
 }
 
 fn Model.has_way_around_refused(self, ask: Ask) -> Bool {
   var picture = @picture(ask.required)
   for (x, y) in @refused.flat_map(area => area.points()) { picture[y][x] = '#' }
 
-  shortest(picture, ".?", ask.from, ask.to) is not none
+  shortest(for_ship(picture, ask.beam), ".?", ask.from, ask.to) is not none
 }
 
 pub fn Model.listing(self) -> Text {

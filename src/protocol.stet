@@ -1,6 +1,7 @@
 // Turns lines into values, and values into lines. A parser returns none for a malformed line.
 import ./answer { Answer, Question }
 import ./grid { Cell, Grid, Side, Square }
+import ./ship { Beam }
 import ./state { Header, Name, Piece, Request }
 import ./summary { Depth, Sounding, Span, Summary }
 
@@ -99,19 +100,31 @@ pub fn square_word(square: Square) -> Text {
 pub type Command = surveys | ask(Name, Question) | watch(Name, Question) | grid(Name) | drop(Name)
 
 pub fn parse_command(line: Str) -> Command? {
-  match line.words().list() {
+  words = line.words().list()
+  match words {
     ["SURVEYS"] => :surveys
-    ["ASK", name, depth, from, to] => :ask(try Name.of(name), try parse_question(depth, from, to))
-    ["WATCH", name, depth, from, to] =>
-      :watch(try Name.of(name), try parse_question(depth, from, to))
+    ["ASK", name, ..] => :ask(try Name.of(name), try parse_question(words[2..]))
+    ["WATCH", name, ..] => :watch(try Name.of(name), try parse_question(words[2..]))
     ["GRID", name] => :grid(try Name.of(name))
     ["DROP", name] => :drop(try Name.of(name))
     else => none
   }
 }
 
-fn parse_question(depth: Str, from: Str, to: Str) -> Question? {
-  Question { required: try parse_depth(depth), from: try parse_cell(from), to: try parse_cell(to) }
+fn parse_question(words: [Str]) -> Question? {
+  [depth, from, to, ..] = words else return none
+  beam: Beam = match words[3..] {
+    [] => 1
+    [word] => try Beam.of(try word.to_int())
+    else => return none
+  }
+
+  Question {
+    required: try parse_depth(depth),
+    from: try parse_cell(from),
+    to: try parse_cell(to),
+    beam,
+  }
 }
 
 fn parse_cell(word: Str) -> Cell? {

@@ -790,6 +790,83 @@ test "questions that differ only in beam each take one of the 64 places" {
   })
 }
 
+// ## The widest ship
+
+test "the widest ship is the one that fits the gap, or that misses the unsurveyed cell" {
+  with_server(() => {
+    (seabed, question, expected) = each(
+      (gut(), "50 3,4 11,4", "WIDEST 3 3"),
+      (gut(), "101 3,4 11,4", "WIDEST 0 0"),
+      (gap(), "50 4,4 4,4", "WIDEST 4 4"),
+    )
+    upload_whole(seabed)
+    expect send("ann", "WIDEST bar {question}") == expected
+  })
+}
+
+test "the proven and possible beams meet as the upload goes on, which WIDEST doesn't steer" {
+  with_server(() => {
+    widest = "WIDEST bar 50 100,10 100,62"
+    overview = announce("launch", rock().header("bar"))
+    sign_in_staff("ann")
+    expect send("ann", widest) == "WIDEST 0 21"
+
+    need = play_round("launch", rock(), overview)
+    expect need == "NEED cells:0,64,64,64"
+    expect send("ann", widest) == "WIDEST 3 21"
+    expect play_round("launch", rock(), need) == "NEED cells:64,64,64,64"
+    expect play_round("launch", rock(), "NEED cells:64,64,64,64") == "DONE"
+    expect send("ann", widest) == "WIDEST 7 7"
+  })
+}
+
+test "WIDEST stops at 255" {
+  with_server(() => {
+    upload_whole(Seabed.filled_by(260, 260, (_, _) => 100))
+    expect send("ann", "WIDEST bar 50 130,130 129,130") == "WIDEST 255 255"
+    expect send("ann", "WIDEST bar 50 130,130 126,130") == "WIDEST 253 253"
+  })
+}
+
+test "WIDEST has the errors of an ASK with no beam, but needs no place for its question" {
+  with_server(() => {
+    _ = begin_with_question(slope(), "ASK bar 209 0,0 191,0")
+    for y in 1..64 { expect send("ann", "ASK bar 209 0,0 191,{y}") == "UNDECIDED" }
+
+    expect send("ann", "WIDEST bar 350 0,0 1,1") == "WIDEST 0 1"
+    expect send("ann", "WIDEST other 5 0,0 1,1") == "ERR missing"
+    for ends in ["0,0 192,0", "0,64 0,0", "-1,0 0,0", "0,0 9223372036854775807,0"] {
+      expect send("ann", "WIDEST bar 5 {ends}") == "ERR outside"
+    }
+
+    expect send("ann", "WIDEST bar {each("5 0,0 1,1 1", "5 0,0", "5.5 0,0 1,1")}") == "ERR bad"
+  })
+}
+
+// The cells of the rock's square change both numbers at once.
+test "each WIDEST describes one moment, while several staff ask and pieces arrive" {
+  with_server(() => {
+    need = begin("launch", rock())
+    for i in 0..3 { sign_in_staff("ann-{i}") }
+
+    (ending, replies) = simulate(
+      only: [],
+      () => tasks.all(
+        () => finish("launch", rock(), need),
+        () => tasks.map_index(
+          3,
+          i => List.filled_by(3, _ => send("ann-{i}", "WIDEST bar 50 100,10 100,62")),
+        ),
+      ),
+    )
+
+    expect ending == "DONE"
+    for heard in replies {
+      expect heard.all(reply => reply is "WIDEST 3 21" | "WIDEST 7 7") and heard.is_sorted()
+    }
+  })
+}
+
 // ## Races and failures
 
 // Two large squares, with a shoal in the second that a question has to look into.

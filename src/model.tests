@@ -134,6 +134,18 @@ pub fn expect_answer(picture: Picture, from: Point, to: Point, beam: Int, line: 
   }
 }
 
+// Tries every beam that's no wider than the grid.
+pub fn widest_line(picture: Picture, from: Point, to: Point) -> Text {
+  var proven = 0, possible = 0
+  for beam in 1..=min(picture.size, picture[0].size) {
+    places = for_ship(picture, beam)
+    if shortest(places, ".", from, to) is not none { proven = beam }
+    if shortest(places, ".?", from, to) is not none { possible = beam }
+  }
+
+  "WIDEST {proven} {possible}"
+}
+
 // ## Uploads
 
 pub data Ask { required: i32, from: Point, to: Point, beam: Int }

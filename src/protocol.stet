@@ -97,7 +97,13 @@ pub fn square_word(square: Square) -> Text {
 
 // ## Staff
 
-pub type Command = surveys | ask(Name, Question) | watch(Name, Question) | grid(Name) | drop(Name)
+pub type Command =
+  | surveys
+  | ask(Name, Question)
+  | watch(Name, Question)
+  | widest(Name, Question)
+  | grid(Name)
+  | drop(Name)
 
 pub fn parse_command(line: Str) -> Command? {
   words = line.words().list()
@@ -105,6 +111,7 @@ pub fn parse_command(line: Str) -> Command? {
     ["SURVEYS"] => :surveys
     ["ASK", name, ..] => :ask(try Name.of(name), try parse_question(words[2..]))
     ["WATCH", name, ..] => :watch(try Name.of(name), try parse_question(words[2..]))
+    ["WIDEST", name, _, _, _] => :widest(try Name.of(name), try parse_question(words[2..]))
     ["GRID", name] => :grid(try Name.of(name))
     ["DROP", name] => :drop(try Name.of(name))
     else => none

@@ -6,8 +6,9 @@ import ./patch { Patch }
 import ./rejection { Rejection }
 import ./state { database, Header, Survey }
 
-// Each has its own line, so that a crowd of watchers can't hold up the upload that they wait for.
-pub type Purpose = answering | steering
+// Each has its own line, so that a crowd of watchers can't hold up the upload that they wait for,
+// and a WIDEST, which is many searches, can't hold up an answer.
+pub type Purpose = answering | measuring | steering
 
 const max_at_once = 2  // for each purpose
 

@@ -8,6 +8,7 @@ import ./protocol { Command }
 import ./rejection { Rejection }
 import ./searches
 import ./state { database, Header, Name, Survey }
+import ./widest
 
 // However fast pieces arrive, a watcher searches no more often than this.
 const watch_interval = 250ms
@@ -26,6 +27,7 @@ fn run(edit connection: listener.Connection, command: Command) {
     :surveys => list_surveys(edit connection)
     :ask(name, question) => ask(edit connection, header_of(name), question)
     :watch(name, question) => watch(edit connection, header_of(name), question)
+    :widest(name, question) => send_widest(edit connection, header_of(name), question)
     :grid(name) => send_grid(edit connection, name)
     :drop(name) => {
       database.change(rules.no_caller(), (state, _) => state.drop(name))
@@ -106,6 +108,15 @@ fn watch(edit connection: listener.Connection, header: Header, question: Questio
       return connection.send("STOPPED\n")
     }
   }
+}
+
+fn send_widest(edit connection: listener.Connection, header: Header, question: Question) {
+  found = searches.run(:measuring, header, (survey, patches) => {
+    if not question.fits(survey.grid) { fail Rejection.outside }
+    widest.of(survey.grid, patches, question)
+  })
+
+  connection.send("WIDEST {found.proven} {found.possible}\n")
 }
 
 fn list_surveys(edit connection: listener.Connection) {

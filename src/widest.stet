@@ -1,0 +1,54 @@
+// Finds how wide a ship can get between two cells, from what has arrived so far.
+import ./answer { Question, could_be, is_channel }
+import ./grid { Cell, Grid }
+import ./original { Seabed }
+import ./patch { Patch }
+import ./ship { Beam, max_beam }
+
+// The greatest beam whose answer is open, and the greatest whose answer is open or undecided. Each
+// is 0 if there's none.
+pub data Widest { proven: Int, possible: Int }
+
+// Tries the question with other beams in place of its own.
+pub fn of(grid: Grid, patches: [Patch], question: Question) -> Widest {
+  claim 0 <= result.proven <= result.possible <= max_beam
+
+  // Whatever the rest of the seabed turns out to be, each ship up to the proven beam gets through,
+  // and none that's wider than the possible one does.
+  claim every seabed: Seabed, beam: Beam {
+    if could_be(seabed, patches) and beam <= result.proven {
+      any route: [Cell] {
+        is_channel(seabed, grid, Question { ..question, beam }, route)
+      }
+    }
+  }
+
+  claim every seabed: Seabed, beam: Beam, route: [Cell] {
+    if could_be(seabed, patches) and beam > result.possible {
+      not is_channel(seabed, grid, Question { ..question, beam }, route)
+    }
+  }
+
+  possible = greatest(max_beam, beam => {
+    asked = Question { ..question, beam }
+    asked.fits(grid) and answer.of(grid, patches, asked) is not :barrier(_)
+  })
+
+  proven =
+    greatest(possible, beam => answer.of(grid, patches, Question { ..question, beam }) is :open(_))
+  Widest { proven, possible }
+}
+
+// Returns the greatest beam up to `limit` that passes, or 0. A ship can follow any wider one's
+// route, so this bisects.
+fn greatest(limit: Int, passes: fn(Beam) -> Bool) -> Int {
+  require 0 <= limit <= max_beam
+
+  var low = 0, high = limit
+  while low < high {
+    middle = (low + high + 1) / 2
+    if passes(middle) { low = middle } else { high = middle - 1 }
+  }
+
+  low
+}

@@ -1,0 +1,2 @@
+
+691024526 2094 7 2 1737

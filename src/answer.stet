@@ -101,7 +101,7 @@ fn decide_for_center(chart: Chart, question: Question) -> Answer {
 
   claim if result is :barrier(wall) {
     stops_every_route(chart.grid, question, wall)
-      and every cell in wall { chart.at(cell) == :blocked }
+      and every cell in wall { chart.grid.has(cell) and chart.at(cell) == :blocked }
   }
 
   for end in [question.from, question.to] {
@@ -172,7 +172,7 @@ pub spec fn stops_every_route(grid: Grid, question: Question, wall: [Cell]) -> B
 // where the ship doesn't fit.
 fn find_barrier(chart: Chart, question: Question, near_side: Reach) -> List<Cell> {
   claim stops_every_route(chart.grid, question, result)
-  claim every cell in result { chart.at(cell) == :blocked }
+  claim every cell in result { chart.grid.has(cell) and chart.at(cell) == :blocked }
 
   far_side = search.spread(chart.grid, question.to, question.from, cell => {
     is_beyond = ship.fits(chart.grid, question.beam, cell) and not near_side.borders(cell)
@@ -199,6 +199,7 @@ fn find_barrier(chart: Chart, question: Question, near_side: Reach) -> List<Cell
 }
 
 fn border_of(grid: Grid, side: Reach) -> List<Cell> {
+  claim every cell in result { grid.has(cell) }
   claim every cell: Cell {
     if grid.has(cell) and side.borders(cell) { result.has(cell) }
   }

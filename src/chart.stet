@@ -91,6 +91,13 @@ pub fn Chart.blocked_under(self, beam: Beam, centers: [Cell]) -> List<Cell> {
   var blocked = List<Cell>()
   for y in 0..@grid.height {
     for x in 0..@grid.width {
+      invariant every cell: Cell {
+        blocked.has(cell)
+          == (under.has(cell)
+            and @at(cell) == :blocked
+            and (cell.y < y or (cell.y == y and cell.x < x)))
+      }
+
       cell = Cell { x, y }
       if under.has(cell) and @at(cell) is :blocked { blocked.push(cell) }
     }

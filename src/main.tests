@@ -737,7 +737,7 @@ test "a ship that overhangs an undecided square waits for it" {
   })
 }
 
-test "a question keeps its beam over a restart, and steers to a square that its center never enters" {
+test "a saved question keeps its beam, and steers to a square that its center never enters" {
   with_server(() => {
     ask = "ASK bar 50 100,10 100,62 7"
     upload_whole(rock())

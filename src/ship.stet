@@ -1,5 +1,5 @@
 // Which cells a ship is over. It's a circle centered on a cell, so its heading doesn't matter.
-import ./grid { Cell, Grid }
+import ./grid { Cell, Grid, max_side }
 
 pub const max_beam = 255
 
@@ -20,10 +20,31 @@ spec fn covers(beam: Int, dx: Int, dy: Int) -> Bool {
 // How many cells the ship reaches from its center, along the center's row or column.
 pub fn radius(beam: Beam) -> Int { beam / 2 }
 
-// Returns whether the whole ship is in the grid.
-pub fn fits(grid: Grid, beam: Beam, center: Cell) -> Bool {
-  claim result == every cell: Cell {
+pub spec fn stays_in(grid: Grid, beam: Beam, center: Cell) -> Bool {
+  every cell: Cell {
     if is_over(beam, center, cell) { grid.has(cell) }
+  }
+}
+
+proof fn reaches_its_radius(beam: Beam, center: Cell) {
+  require 0 <= center.x < max_side and 0 <= center.y < max_side
+  claim is_over(beam, center, Cell { ..center, x: center.x - radius(beam) })
+    and is_over(beam, center, Cell { ..center, x: center.x + radius(beam) })
+    and is_over(beam, center, Cell { ..center, y: center.y - radius(beam) })
+    and is_over(beam, center, Cell { ..center, y: center.y + radius(beam) })
+}
+
+pub proof fn wider_is_over_more(narrow: Beam, wide: Beam) {
+  require narrow <= wide
+  claim every center: Cell, cell: Cell {
+    if is_over(narrow, center, cell) { is_over(wide, center, cell) }
+  }
+}
+
+pub fn fits(grid: Grid, beam: Beam, center: Cell) -> Bool {
+  claim result == stays_in(grid, beam, center) by {
+    prove is_over(beam, center, center)
+    if grid.has(center) { reaches_its_radius(beam, center) }
   }
 
   margin = radius(beam)
@@ -35,6 +56,10 @@ pub fn fits(grid: Grid, beam: Beam, center: Cell) -> Bool {
 pub fn half_widths(beam: Beam) -> List<Int> {
   claim result.size == radius(beam) + 1
   claim every half_width in result { 0 <= half_width <= radius(beam) }
+  claim every far in 0..result.size {
+    every near in 0..far { result[near] >= result[far] }
+  }
+
   claim every center: Cell, cell: Cell {
     is_over(beam, center, cell)
       == ((cell.y - center.y).abs() <= radius(beam)

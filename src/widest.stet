@@ -34,6 +34,12 @@ pub fn of(grid: Grid, patches: [Patch], question: Question) -> Widest {
     asked.fits(grid) and answer.of(grid, patches, asked) is not :barrier(_)
   })
 
+  prove every seabed: Seabed, route: [Cell] {
+    if could_be(seabed, patches) and possible < max_beam {
+      not is_channel(seabed, grid, Question { ..question, beam: possible + 1 }, route)
+    }
+  }
+
   proven =
     greatest(possible, beam => answer.of(grid, patches, Question { ..question, beam }) is :open(_))
   Widest { proven, possible }
@@ -43,6 +49,9 @@ pub fn of(grid: Grid, patches: [Patch], question: Question) -> Widest {
 // route, so this bisects.
 fn greatest(limit: Int, passes: fn(Beam) -> Bool) -> Int {
   require 0 <= limit <= max_beam
+  claim 0 <= result <= limit
+  claim result == 0 or passes(result)
+  claim result == limit or not passes(result + 1)
 
   var low = 0, high = limit
   while low < high {

@@ -1,7 +1,6 @@
 #!/usr/bin/env python3
-# Starts the server on before-beams/, which the last build without beams wrote. It had the overview
-# of README.md's survey `tiny`, and the question below. The test runner sets
-# PROGRAM, BIN and PORT.
+# Starts the server on before-beams/, which the last build without beams wrote. It has the overview
+# of README.md's survey `tiny`, and the question below. The test runner sets PROGRAM, BIN and PORT.
 import os, shutil, subprocess
 from largest import PORT, Staff
 

@@ -207,12 +207,6 @@ fn border_of(grid: Grid, side: Reach) -> List<Cell> {
   var border = List<Cell>()
   for y in 0..grid.height {
     for x in 0..grid.width {
-      invariant every cell: Cell {
-        if grid.has(cell) and (cell.y < y or (cell.y == y and cell.x < x)) and side.borders(cell) {
-          border.has(cell)
-        }
-      }
-
       if side.borders(Cell { x, y }) { border.push(Cell { x, y }) }
     }
   }

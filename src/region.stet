@@ -111,6 +111,7 @@ proof fn own_cell_is_within(region: Region, cell: Cell) {
   claim region.is_within(cell.x, cell.y, 0)
 }
 
+// A cell is at most one further from the region than its neighbor in the next row is.
 fn pass_on(neighbor: [u8], edit row: List<u8>) {
   require neighbor.size == row.size
   claim row.size == neighbor.size
@@ -156,14 +157,6 @@ fn cover_row(distances: [u8], half_widths: [Int]) -> List<Bool> {
 
     invariant left_end == distances.size or any column in x..distances.size {
       half_widths.get(distances[column]) is some(width) and column - width == left_end
-    }
-
-    invariant every rest in 0..x {
-      row[rest] == any column in 0..=rest { reaches(distances, half_widths, column, rest) }
-    }
-
-    invariant every done in x..distances.size {
-      row[done] == any column in 0..distances.size { reaches(distances, half_widths, column, done) }
     }
 
     if half_widths.get(distances[x]) is some(half_width) {

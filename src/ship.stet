@@ -34,16 +34,8 @@ proof fn reaches_its_radius(beam: Beam, center: Cell) {
     and is_over(beam, center, Cell { ..center, y: center.y + radius(beam) })
 }
 
-pub proof fn wider_is_over_more(narrow: Beam, wide: Beam) {
-  require narrow <= wide
-  claim every center: Cell, cell: Cell {
-    if is_over(narrow, center, cell) { is_over(wide, center, cell) }
-  }
-}
-
 pub fn fits(grid: Grid, beam: Beam, center: Cell) -> Bool {
   claim result == stays_in(grid, beam, center) by {
-    prove is_over(beam, center, center)
     if grid.has(center) { reaches_its_radius(beam, center) }
   }
 

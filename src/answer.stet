@@ -175,6 +175,7 @@ fn find_barrier(chart: Chart, question: Question, near_side: Reach) -> List<Cell
   claim every cell in result { chart.grid.has(cell) and chart.at(cell) == :blocked }
 
   far_side = search.spread(chart.grid, question.to, question.from, cell => {
+    if chart.at(cell) is not :blocked { return Verdict.deep }  // This is only a shortcut.
     is_beyond = ship.fits(chart.grid, question.beam, cell) and not near_side.borders(cell)
     if is_beyond { Verdict.deep } else { Verdict.blocked }
   })

@@ -2,6 +2,7 @@
 
 ## Open questions about the spec
 - **Does a barrier list a shoal that the ship could only come over while sticking out of the grid?** We say no. That step is never allowed, so dredging the shoal wouldn't help. And a shoal that only joins the grid's edge to the first endpoint's own water is an island, as it is for beam 1.
+- **Does the two-second limit cover an `ASK` that finds all 64 places taken?** We say no. `ERR full` means that all 64 questions are still undecided, and finding that out takes a search for each, or about 7 s at the largest size, as it did before beams. The alternative is to say `ERR full` at once, even if some of them have been settled.
 
 ## Rules that must always hold
 1. A route is called open only if it's unbroken, and every cell under the ship, all the way along it, is in the grid and proven to be deep enough. An unsurveyed cell never is.
@@ -36,5 +37,5 @@
 - A name belongs to one grid, known by its size and checksum, until staff drop it. Any launch may resume any survey. If a dropped grid is announced again, a connection that was still sending it starts again at the overview.
 - There's room for 32 surveys, and 64 undecided questions about each. Questions that differ only in beam each take a place. Past that, a new survey or a new undecided question gets `ERR full`. A watcher whose answer is withdrawn gets `UNDECIDED` first, even if the question then can't be saved. Any `ERR` ends a watch.
 - Both of `WIDEST`'s numbers describe the same moment of the upload, and neither is over 255. It saves no question and steers nothing, so it never gets `ERR full`.
-- On a 2048 × 2048 fairway, an `ASK` with any beam takes under two seconds, and `WIDEST` under ten.
+- On a 2048 × 2048 fairway, an `ASK` with any beam takes under two seconds unless it has to make room for its question, and `WIDEST` under ten.
 - A connection that's silent for five minutes is closed, unless it's watching.

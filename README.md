@@ -1,8 +1,8 @@
 # Shallowest Soundings First
 
-A TCP server that pulls a survey launch's depth grid in stages. The launch first sends the shallowest and deepest value in each 64 × 64 square. When harbor staff ask whether a channel of some depth joins two cells, the server requests finer pieces just where that's undecided, and reports a route or a barrier. Then it collects the rest of the grid, shallowest squares first.
+A TCP server that pulls a survey launch's depth grid in stages. The launch first sends the shallowest and deepest value in each 64 × 64 square. When harbor staff ask whether a channel of some depth and width joins two cells, the server requests finer pieces just where that's undecided, and reports a route or a barrier. Then it collects the rest of the grid, shallowest squares first.
 
-On a 2048 × 2048 test estuary with a bar across it, the answer comes after 26 to 51 KB of a 9.5 MB upload. In a maze of that size, each round's search takes up to 0.2 s, and an answer can take thousands of rounds.
+On a 2048 × 2048 test estuary with a bar across it, the answer comes after 26 to 51 KB of a 9.5 MB upload. In a maze of that size, each round's search takes up to 0.2 s, and an answer can take thousands of rounds. At that size, an `ASK` with any beam takes about 0.2 s, and `WIDEST` up to about 2 s. But once 64 questions are saved, a new undecided one may have to search them all, which takes about 7 s.
 
 ## Running it
 
@@ -41,11 +41,14 @@ A cell is `x,y`, from `0,0` at the top left, and a square is `x,y,width,height`.
 
 | Command | Reply |
 |-|-|
-| `ASK name depth from to` | `OPEN` and the route's cells, `BARRIER` and cells that no route can get past, or `UNDECIDED`. An undecided question steers the upload until it's settled. |
-| `WATCH name depth from to` | The same, and again as the answer changes. It ends with `COMPLETE` when the upload does, or with `STOPPED` if you send another command. |
+| `ASK name depth from to [beam]` | `OPEN` and the cells of the ship's center, `BARRIER` and the shoals and gaps that the ship can't get past, or `UNDECIDED`. An undecided question steers the upload until it's settled. |
+| `WATCH name depth from to [beam]` | The same, and again as the answer changes. It ends with `COMPLETE` when the upload does, or with `STOPPED` if you send another command. |
+| `WIDEST name depth from to` | `WIDEST proven possible`: the greatest beam for which `ASK` would now say `OPEN`, and the greatest for which it would say `OPEN` or `UNDECIDED`. Each is 0 if there's none. It doesn't steer the upload. |
 | `SURVEYS` | `SURVEYS n`, and then `name width height cells-received` for each. |
 | `GRID name` | `GRID width height`, and then the rows. The upload has to be complete. |
 | `DROP name` | `OK`, once the survey is removed. |
+
+The beam is the ship's width in cells, with any margin included. It's a whole number from 1 to 255, and is 1 if it's left out. The ship is a circle of that diameter, centered on a route's cell, and is over every cell that the circle overlaps: the cell `dx,dy` away when `max(0, 2|dx|-1)² + max(0, 2|dy|-1)² < beam²`. So beams 2 and 3 both cover 3 × 3 cells, and beam 4 covers 5 × 5 without the corners. The ship has to stay wholly in the grid, and if it would stick out at an endpoint, the reply is `ERR outside`.
 
 ### Launches
 
@@ -74,7 +77,9 @@ A piece whose extremes, gaps or checksum differ from its summary's gets `REFUSED
 
 An *honest* launch is one whose header and pieces all describe one seabed, as the protocol says (src/original.stet).
 
-**Routes.** For any seabed that agrees with a survey's stored pieces, an open route is unbroken, joins the two endpoints, and has only surveyed cells of the required depth. If the answer is a barrier, no such route exists. An honest launch's own seabed always agrees, and no stored piece is left off the chart that's searched. The search itself isn't proved, so each route and barrier is checked on every call, and it's those checks that are proved.
+**Routes.** For any seabed that agrees with a survey's stored pieces, an open route is unbroken and joins the two endpoints, and every cell under the ship along it is in the grid, surveyed and of the required depth. If the answer is a barrier, no such route exists. Each of a barrier's cells is too shallow or unsurveyed, and they'd stop that ship even if every other cell were deep. An honest launch's own seabed always agrees, and no stored piece is left off the chart that's searched. The search itself isn't proved, so each route and barrier is checked on every call, and it's those checks that are proved. Working out where a ship of each beam has room is proved outright, against the formula above.
+
+**The widest ship.** For any such seabed, a ship of each beam up to `WIDEST`'s first number has a route, and no ship of a beam above its second has one. That covers beams up to 255, and rests on the same checks.
 
 **Contradictions.**
 - A square's quarters or cells are refused exactly when they don't add up to its summary, or a flat quarter's checksum is wrong. An overview is checked in the same way against the grid's checksum. If another connection has split the square meanwhile, its summary is rebuilt from its quarters'. That this always works is only tested.
@@ -101,9 +106,10 @@ An *honest* launch is one whose header and pieces all describe one seabed, as th
 ### What's only tested
 
 - That a question is answered as soon as the pieces allow, that an open route is a shortest one, and that watchers hear of changes.
-- The choice and order of requests, which questions are kept, and that an upload comes to an end.
+- Just which shoals a barrier lists, and in what order, and that `WIDEST`'s numbers are the greatest that `ASK` would allow.
+- The choice and order of requests, which questions are kept, that older data opens, and that an upload comes to an end.
 - That the checksum notices a wrong or misplaced depth.
 - The rest of parsing and printing, checking tokens, and what a stranger is told.
 - Resuming after a cut link or a crash, and connections that act at the same time.
 
-The tests play generated uploads through the whole server, with several questions, false pieces, cut links, power cuts and dropped surveys, and compare each request and answer with a slow model. They also inject disk faults, and run grids of the largest size through the built programs.
+The tests play generated uploads through the whole server, with several questions and beams, false pieces, cut links, power cuts and dropped surveys, and compare each request and answer with a slow model. They also inject disk faults, and run grids of the largest size through the built programs. slow/timed.sh checks the time limits for `ASK` and `WIDEST`, which need an optimized build.

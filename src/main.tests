@@ -846,23 +846,24 @@ test "WIDEST has the errors of an ASK with no beam, but needs no place for its q
 // The cells of the rock's square change both numbers at once.
 test "each WIDEST describes one moment, while several staff ask and pieces arrive" {
   with_server(() => {
-    need = begin("launch", rock())
+    seabed = Seabed.filled_by(68, 7, (_, _) => 100).with_depth(65, 3, 20)
+    need = begin("launch", seabed)
     for i in 0..3 { sign_in_staff("ann-{i}") }
 
     (ending, replies) = simulate(
       only: [],
       () => tasks.all(
-        () => finish("launch", rock(), need),
+        () => finish("launch", seabed, need),
         () => tasks.map_index(
           3,
-          i => List.filled_by(3, _ => send("ann-{i}", "WIDEST bar 50 100,10 100,62")),
+          i => List.filled_by(3, _ => send("ann-{i}", "WIDEST bar 50 60,3 62,3")),
         ),
       ),
     )
 
     expect ending == "DONE"
     for heard in replies {
-      expect heard.all(reply => reply is "WIDEST 3 21" | "WIDEST 7 7") and heard.is_sorted()
+      expect heard.all(reply => reply is "WIDEST 3 7" | "WIDEST 5 5") and heard.is_sorted()
     }
   })
 }

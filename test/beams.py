@@ -1,6 +1,6 @@
 #!/usr/bin/env python3
 # Asks about the widest ships on a grid of the largest size. The test runner sets PROGRAM, BIN and
-# PORT. Its build isn't optimized, so the time limits only apply when slow/timed.sh runs this.
+# PORT. Its build may not be optimized, so the time limits only apply when slow/timed.sh runs this.
 import os, subprocess, sys, time
 from largest import PORT, SIDE, Staff, as_text, upload
 

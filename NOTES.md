@@ -1,8 +1,7 @@
 # Notes
 
 ## Open questions about the spec
-- **Does a barrier list a shoal that the ship could only come over while sticking out of the grid?** We say no. That step is never allowed, so dredging the shoal wouldn't help. And a shoal that only joins the grid's edge to the first endpoint's own water is an island, as it is for beam 1.
-- **Does the two-second limit cover an `ASK` that finds all 64 places taken?** We say no. `ERR full` means that all 64 questions are still undecided, and finding that out takes a search for each, or about 7 s at the largest size, as it did before beams. The alternative is to say `ERR full` at once, even if some of them have been settled.
+- **What should happen to an upload or a watch that's under way when its survey is renamed?** We end it with `ERR missing`, as after a drop, since a launch already understands that. Nothing that was confirmed is lost, and the launch can finish under the new name. But a launch that simply runs its old command again starts a second survey under the old name. The alternative is to refuse to rename an unfinished survey, which the ticket doesn't list.
 
 ## Rules that must always hold
 1. A route is called open only if it's unbroken, and every cell under the ship, all the way along it, is in the grid and proven to be deep enough. An unsurveyed cell never is.
@@ -12,6 +11,9 @@
 5. A question is answered as soon as what has arrived settles it, and the pieces that could settle it are requested first.
 6. An upload that's cut off, by the link or by a crash, can always be finished, and loses nothing that the server had confirmed.
 7. `WIDEST` never calls a beam proven that couldn't get through, nor rules out one that could.
+8. A renamed survey gives the same grid and the same answers as it did under its old name.
+9. Even after a crash, a renamed survey has exactly one of its two names, and it's the new one if staff got `OK`.
+10. A rename changes or replaces no other survey, and one that's turned down changes nothing.
 
 ## Other rules
 
@@ -23,6 +25,8 @@
 - A gap in the survey can be part of a barrier, which means "no surveyed channel", and not "no channel".
 - A channel has to be as wide as the ship's beam, which is 1 to 255 cells, and 1 if it's left out. The beam has to include any margin, and the required depth any allowance for tide and clearance.
 - The ship is a circle of that diameter, centered on a route's cell. It's over the cell `dx,dy` away when `max(0, 2|dx|-1)² + max(0, 2|dy|-1)² < beam²`.
+- A barrier leaves out a shoal that the ship could only come over while sticking out of the grid. A shoal that only joins the grid's edge to the first endpoint's own water is an island, as it is for beam 1.
+- The two-second limit doesn't cover an `ASK` that finds all 64 places taken. `ERR full` means that all 64 questions are still undecided, and finding that out takes about 7 s at the largest size.
 - Launches and staff sign in with separate tokens. Choosing good ones is left to whoever runs the server.
 
 ### The rest
@@ -30,12 +34,13 @@
 - An open route is a shortest one through the cells proven so far, so a shorter one may appear later. A watcher gets each change, at most four times a second.
 - A barrier is the shoals and gaps that the ship would come over by one step out of the water that it may reach from the first endpoint, without its islands, so it can include shoreline. If the ship is blocked at an endpoint, it's just those under it there, trying the first endpoint first. They come row by row, each once.
 - The possible route behind an `UNDECIDED` isn't shown, so that nobody takes it for a proven one.
-- Only a dispute, anywhere under the ship, or a drop withdraws an answer, and only a watcher is told. Someone who used `ASK` has to ask again.
+- Only a dispute, anywhere under the ship, a drop or a rename withdraws an answer, and only a watcher is told. Someone who used `ASK` has to ask again.
 - Open questions steer the upload one at a time, oldest first, to the undecided squares under the ship's whole width. They outlast their asker's connection and a restart, and keep their beam. One that was saved before there were beams has beam 1. One that only a refused square could settle waits for another connection.
 - A square that's flat, or wholly unsurveyed, is filled in from its summary and never requested.
 - Two connections may upload the same grid at once. A piece for a square that the other has already split or filled isn't kept, but still gets `REFUSED` if it contradicts that square's summary. That disputes each part of the square whose cells haven't arrived. A second overview is only checked against the grid's checksum.
-- A name belongs to one grid, known by its size and checksum, until staff drop it. Any launch may resume any survey. If a dropped grid is announced again, a connection that was still sending it starts again at the overview.
+- A name belongs to one grid, known by its size and checksum, until staff drop or rename it. Any launch may resume any survey. If a dropped grid is announced again, a connection that was still sending it starts again at the overview.
+- A survey can be renamed at any stage of its upload, and keeps its pieces, its disputes and its open questions. A launch or a watcher that's still using the old name gets `ERR missing`, unless the same grid has taken that name by then.
 - There's room for 32 surveys, and 64 undecided questions about each. Questions that differ only in beam each take a place. Past that, a new survey or a new undecided question gets `ERR full`. A watcher whose answer is withdrawn gets `UNDECIDED` first, even if the question then can't be saved. Any `ERR` ends a watch.
 - Both of `WIDEST`'s numbers describe the same moment of the upload, and neither is over 255. It saves no question and steers nothing, so it never gets `ERR full`.
-- On a 2048 × 2048 fairway, an `ASK` with any beam takes under two seconds unless it has to make room for its question, and `WIDEST` under ten.
+- On a 2048 × 2048 fairway, an `ASK` with any beam takes under two seconds unless it has to make room for its question, and `WIDEST` under ten. `RENAME` takes under ten for any survey.
 - A connection that's silent for five minutes is closed, unless it's watching.

@@ -47,6 +47,7 @@ A cell is `x,y`, from `0,0` at the top left, and a square is `x,y,width,height`.
 | `SURVEYS` | `SURVEYS n`, and then `name width height cells-received` for each. |
 | `GRID name` | `GRID width height`, and then the rows. The upload has to be complete. |
 | `DROP name` | `OK`, once the survey is removed. |
+| `RENAME old new` | `OK`, once the survey is saved under the new name, which frees the old one. It's `ERR missing` if no survey has the old name, and otherwise `ERR exists` if any has the new one. It needs no spare place. |
 
 The beam is the ship's width in cells, with any margin included. It's a whole number from 1 to 255, and is 1 if it's left out. The ship is a circle of that diameter, centered on a route's cell, and is over every cell that the circle overlaps: the cell `dx,dy` away when `max(0, 2|dx|-1)² + max(0, 2|dy|-1)² < beam²`. So beams 2 and 3 both cover 3 × 3 cells, and beam 4 covers 5 × 5 without the corners. The ship has to stay wholly in the grid, and if it would stick out at an endpoint, the reply is `ERR outside`.
 

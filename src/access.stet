@@ -1,4 +1,4 @@
-// Who may connect. Only a launch can send depths, and only staff can read or remove them.
+// Who may connect. Only a launch can send depths, and only staff can read, rename or remove them.
 import net
 import server/auth_throttle
 import server/config

@@ -2,7 +2,7 @@
 import random
 import tasks
 import server/scenarios {
-  checkpoint, close, power_loss, send_sigterm, set_disk_fault, start, wait, write_bytes,
+  checkpoint, close, kill, power_loss, send_sigterm, set_disk_fault, start, wait, write_bytes,
   write_bytes_until,
 }
 import ./launch/seabed { Seabed }
@@ -865,6 +865,117 @@ test "each WIDEST describes one moment, while several staff ask and pieces arriv
     for heard in replies {
       expect heard.all(reply => reply is "WIDEST 3 7" | "WIDEST 5 5") and heard.is_sorted()
     }
+  })
+}
+
+// ## Renaming
+
+fn december() -> Seabed { Seabed.parse("90 31 80\n92 55 ?") }
+
+fn january() -> Seabed { Seabed.parse("90 60 80\n92 55 ?") }
+
+const december_grid = "GRID 3 2\n90 31 80\n92 55 ?"
+const january_grid = "GRID 3 2\n90 60 80\n92 55 ?"
+
+// Uploads all of a new survey.
+fn upload_as(name: Str, seabed: Seabed) {
+  expect announce("launch", seabed.header(name)) == "NEED overview"
+  expect finish("launch", seabed, "NEED overview") == "DONE"
+  close("launch")
+}
+
+// Leaves December's grid as harbor-dec and January's as harbor, and signs in staff.
+fn keep_both_months() {
+  upload_as("harbor", december())
+  sign_in_staff("ann")
+  expect send("ann", "RENAME harbor harbor-dec") == "OK"
+  upload_as("harbor", january())
+}
+
+fn expect_both_months(connection: Str) {
+  expect send(connection, "SURVEYS") == "SURVEYS 2\nharbor 3 2 6\nharbor-dec 3 2 6"
+  expect send(connection, "GRID harbor-dec") == december_grid
+  expect send(connection, "GRID harbor") == january_grid
+}
+
+test "a renamed survey is only known by its new name" {
+  with_server(() => {
+    upload_as("harbor", december())
+    expect announce("early", "UPLOAD harbor 3 2 1bd8448e7f0dde11") == "ERR exists"
+    sign_in_staff("ann")
+    expect send("ann", "RENAME harbor harbor-dec") == "OK"
+    expect send("ann", "SURVEYS") == "SURVEYS 1\nharbor-dec 3 2 6"
+    expect send("ann", "GRID harbor-dec") == december_grid
+    expect send("ann", "GRID harbor") == "ERR missing"
+  })
+}
+
+test "the old name is free for another grid, and each survey gives its own answers" {
+  with_server(() => {
+    keep_both_months()
+    expect send("ann", "ASK harbor 50 0,0 2,0") == "OPEN 0,0 1,0 2,0"
+    expect send("ann", "ASK harbor-dec 50 0,0 2,0") == "BARRIER 1,0 2,1"
+    expect send("ann", "WIDEST harbor 50 0,0 2,0") == "WIDEST 1 1"
+    expect send("ann", "WIDEST harbor-dec 50 0,0 2,0") == "WIDEST 0 0"
+    expect send("ann", "WATCH harbor-dec 50 0,0 2,0") == "BARRIER 1,0 2,1\nCOMPLETE"
+
+    expect send("ann", "DROP harbor-dec") == "OK"
+    expect send("ann", "GRID harbor") == january_grid
+  })
+}
+
+test "a rename that's turned down changes nothing" {
+  with_server(() => {
+    keep_both_months()
+    (names, error) = each(
+      ("harbor harbor-dec", "ERR exists"),
+      ("harbor harbor", "ERR exists"),
+      ("quay harbor", "ERR missing"),
+      ("quay quay", "ERR missing"),
+      ("harbor Harbor", "ERR bad"),
+      ("Harbor quay", "ERR bad"),
+      ("harbor {"q".repeat(65)}", "ERR bad"),
+      ("harbor", "ERR bad"),
+      ("harbor a b", "ERR bad"),
+    )
+    expect send("ann", "RENAME {names}") == error
+    sign_in_staff("bo")
+    expect_both_months("bo")
+  })
+}
+
+test "only staff may rename" {
+  with_server(() => {
+    keep_both_months()
+    expect announce("launch", "RENAME harbor quay") == "ERR bad"
+    expect send("stranger", "RENAME harbor quay") == "ERR bad"
+    expect_both_months("ann")
+  })
+}
+
+test "a rename that got OK outlasts a crash, and the survey takes its new name's place in the list" {
+  with_server(() => {
+    keep_both_months()
+    expect send("ann", "RENAME harbor-dec dec") == "OK"
+    if each(true, false) { kill() } else { power_loss() }
+    start([])
+
+    sign_in_staff("bo")
+    expect send("bo", "SURVEYS") == "SURVEYS 2\ndec 3 2 6\nharbor 3 2 6"
+    expect send("bo", "GRID dec") == december_grid
+    expect announce("again", "UPLOAD dec 3 2 7db2fbd5b40ea2f5") == "DONE"
+  })
+}
+
+test "a rename needs no spare place and frees none, and never replaces even the same grid" {
+  with_server(() => {
+    keep_both_months()
+    for i in 1..=30 { upload_as("s{i}", december()) }
+
+    expect send("ann", "RENAME s1 s2") == "ERR exists"
+    expect send("ann", "RENAME s1 spare") == "OK"
+    expect send("ann", "SURVEYS").starts_with("SURVEYS 32\n")
+    expect announce("late", "UPLOAD s1 3 2 7db2fbd5b40ea2f5") == "ERR full"
   })
 }
 

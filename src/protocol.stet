@@ -104,6 +104,7 @@ pub type Command =
   | widest(Name, Question)
   | grid(Name)
   | drop(Name)
+  | rename(Name, Name)
 
 pub fn parse_command(line: Str) -> Command? {
   words = line.words().list()
@@ -114,6 +115,7 @@ pub fn parse_command(line: Str) -> Command? {
     ["WIDEST", name, _, _, _] => :widest(try Name.of(name), try parse_question(words[2..]))
     ["GRID", name] => :grid(try Name.of(name))
     ["DROP", name] => :drop(try Name.of(name))
+    ["RENAME", from, to] => :rename(try Name.of(from), try Name.of(to))
     else => none
   }
 }

@@ -3,7 +3,7 @@ pub type Rejection =
   | bad            // The line is malformed, or a number is out of range.
   | denied         // The token isn't one for that role.
   | busy           // The server can't do it now, so try again later.
-  | exists         // A different grid already has that name.
+  | exists         // A different grid already has that name, or for a rename, any survey does.
   | full           // There's no room for another survey, or another open question.
   | missing        // There's no such survey.
   | contradiction  // The overview doesn't agree with itself, or with the grid's checksum.

@@ -33,6 +33,10 @@ fn run(edit connection: listener.Connection, command: Command) {
       database.change(rules.no_caller(), (state, _) => state.drop(name))
       connection.send("OK\n")
     }
+    :rename(from, to) => {
+      database.change(rules.no_caller(), (state, _) => state.rename(from, to))
+      connection.send("OK\n")
+    }
   }
 }
 

@@ -155,6 +155,20 @@ pub fn State.drop(edit self, name: Name) {
   _ = @patches.remove_range(:under(name))
 }
 
+// Moves a survey and all of its patches to a name that's free.
+pub fn State.rename(edit self, from: Name, to: Name) {
+  survey = @survey(from)
+  if @surveys.has(to) { fail Rejection.exists }
+  for key in @patches.keys_in(:under(from)) {
+    patch = @patches.get(key) else panic("the key was just listed")
+    @patches.remove(key)
+    @patches.put((to, key.1, key.2), patch)
+  }
+
+  @surveys.remove(from)
+  @surveys.insert(to, survey)
+}
+
 // ## Questions
 
 // Saves an undecided question, so that the upload works on it even after its asker has left.

@@ -169,8 +169,8 @@ test "a malformed piece ends the connection, and changes nothing" {
 
 fn sign_in_staff(connection: Str) { expect send(connection, "STAFF {staff_token}") == "OK" }
 
-fn expect_grid(connection: Str, seabed: Seabed) {
-  expect send(connection, "GRID bar") == "GRID {seabed.width} {seabed.height}\n{seabed.text()}"
+fn expect_grid(connection: Str, seabed: Seabed, name: Str = "bar") {
+  expect send(connection, "GRID {name}") == "GRID {seabed.width} {seabed.height}\n{seabed.text()}"
 }
 
 test "staff get back exactly the launch's grid, and only once it has all arrived" {
@@ -979,6 +979,50 @@ test "a rename needs no spare place and frees none, and never replaces even the 
   })
 }
 
+test "an unfinished survey takes its questions and disputes along, and is finished under its new name" {
+  with_server(() => {
+    need = begin_with_question(bar_with_gap(), "ASK bar 30 0,20 180,20")
+    expect play_round("launch", bar_with_gap().with_depth(100, 3, 9), need)
+      == "REFUSED 64,0,64,64\nNEED cells:192,0,64,64"
+    expect send("ann", "RENAME bar dec") == "OK"
+    expect play_round("launch", bar_with_gap(), "NEED cells:192,0,64,64") == "ERR missing"
+
+    // Only the question puts this square first, and only the dispute asks for its cells.
+    expect announce("again", bar_with_gap().header("dec")) == "NEED cells:64,0,64,64"
+    expect finish("again", bar_with_gap(), "NEED cells:64,0,64,64") == "DONE"
+    expect_grid("ann", bar_with_gap(), "dec")
+  })
+}
+
+test "a launch or a watcher of a renamed survey never reaches another grid that takes its name" {
+  with_server(() => {
+    upload_as("jan", january())
+    expect begin("old", december()) == "NEED cells:0,0,3,2"
+    sign_in_staff("ann")
+    sign_in_staff("bo")
+    expect send("bo", "WATCH bar 50 0,0 2,0") == "UNDECIDED"
+    expect send("ann", "RENAME bar dec\nRENAME jan bar") == "OK\nOK"
+
+    expect news("bo") == "ERR missing"
+    expect send("old", "90 31 80 92 55 ?") == "ERR missing"
+    expect send("ann", "SURVEYS") == "SURVEYS 2\nbar 3 2 6\ndec 3 2 0"
+    expect send("ann", "GRID bar") == january_grid
+  })
+}
+
+test "a launch that's still sending a renamed survey goes on with the same grid that takes its name" {
+  with_server(() => {
+    need = begin("old", slope())
+    sign_in_staff("ann")
+    expect send("ann", "RENAME bar dec") == "OK"
+    expect announce("new", slope().header("bar")) == "NEED overview"
+
+    expect play_round("old", slope(), need) == "NEED overview"
+    expect finish("old", slope(), "NEED overview") == "DONE"
+    expect send("ann", "SURVEYS") == "SURVEYS 2\nbar 192 64 12288\ndec 192 64 0"
+  })
+}
+
 // ## Races and failures
 
 // Two large squares, with a shoal in the second that a question has to look into.
@@ -1168,7 +1212,7 @@ table Shape | max_width: Int | max_height: Int {
   block     | 140            | 140
 }
 
-type Step = ask | ask_wide | honest_round | false_piece | cut_link | power_cut | start_over
+type Step = ask | ask_wide | honest_round | false_piece | cut_link | power_cut | start_over | rename
 type Steps = List<Step> where it.size <= 14
 
 // The seabed has ten levels, at any depths. Its open water has the deeper five, and it's crossed by
@@ -1210,7 +1254,7 @@ fn Upload.hear(edit self, line: Str) {
 fn Upload.reconnect(edit self) {
   @connections += 1
   @model.reconnect()
-  @hear(announce(@launch(), @model.seabed.header("bar")))
+  @hear(announce(@launch(), @model.seabed.header(@model.name)))
 }
 
 fn Upload.requests(self) -> List<Text> {
@@ -1279,13 +1323,26 @@ fn Upload.cut_link(edit self) {
 
 // Partway through a round, staff drop the survey and another connection announces it again.
 fn Upload.start_over(edit self) {
-  expect send(@staff(), "DROP bar") == "OK"
-  expect announce("other", @model.seabed.header("bar")) == "NEED overview"
+  expect send(@staff(), "DROP {@model.name}") == "OK"
+  expect announce("other", @model.seabed.header(@model.name)) == "NEED overview"
   close("other")
   @model.drop()
-  for ask in @model.asked { expect send(@staff(), ask.line()) == "UNDECIDED" }
+  for ask in @model.asked { expect send(@staff(), ask.line(@model.name)) == "UNDECIDED" }
 
   if @said != "NEED overview" { @hear(play_round(@launch(), @model.seabed, @said)) }
+}
+
+// The launch loses the round that it was sending, and resumes under the new name.
+fn Upload.rename(edit self) {
+  others = ["ba", "bar", "bar-2"].filter(name => name != @model.name)
+  name = others[@rng.below(others.size)]
+  expect send(@staff(), "RENAME {@model.name} {name}") == "OK"
+  if not @requests().is_empty() {
+    expect play_round(@launch(), @model.seabed, @said) == "ERR missing"
+  }
+
+  @model.rename(name)
+  @reconnect()
 }
 
 // The beam is cut down to one that fits the grid.
@@ -1307,6 +1364,7 @@ fn Upload.take_step(edit self, step: Step) {
   match step {
     :ask => @ask(1)
     :ask_wide => @ask(2 + @rng.below(4))
+    :rename => @rename()
     :power_cut => {
       power_loss()
       start([])
@@ -1326,7 +1384,9 @@ fn Upload.take_step(edit self, step: Step) {
 
 fn Upload.expect_answers(self) {
   expect send(@staff(), "SURVEYS") == @model.listing()
-  for ask in @model.asked { @model.expect_answer_to(ask, send(@staff(), ask.line())) }
+  for ask in @model.asked {
+    @model.expect_answer_to(ask, send(@staff(), ask.line(@model.name)))
+  }
 }
 
 test "through questions, false pieces and interruptions, the server agrees with a model" (
@@ -1348,6 +1408,6 @@ test "through questions, false pieces and interruptions, the server agrees with 
 
     while upload.said != "DONE" { upload.take_step(:honest_round) }
 
-    expect_grid(upload.staff(), seabed)
+    expect_grid(upload.staff(), seabed, upload.model.name)
   })
 }

@@ -150,8 +150,8 @@ pub fn widest_line(picture: Picture, from: Point, to: Point) -> Text {
 
 pub data Ask { required: i32, from: Point, to: Point, beam: Int }
 
-pub fn Ask.line(self) -> Text {
-  words = "ASK bar {@required} {@from.0},{@from.1} {@to.0},{@to.1}"
+pub fn Ask.line(self, name: Str) -> Text {
+  words = "ASK {name} {@required} {@from.0},{@from.1} {@to.0},{@to.1}"
   if @beam == 1 { words } else { "{words} {@beam}" }
 }
 
@@ -167,6 +167,7 @@ data Known { area: Area, status: Status }
 
 pub type Model {
   pub readonly seabed: Seabed,
+  pub readonly name: Text = "bar",
   known: List<Known> = [],
   refused: List<Area> = [],  // since the launch last connected
   pub readonly asked: List<Ask> = [],
@@ -191,6 +192,8 @@ pub fn Model.drop(edit self) {
   @known.clear()
   @refused.clear()
 }
+
+pub fn Model.rename(edit self, name: Str) { @name = name }
 
 pub fn Model.ask(edit self, ask: Ask) { @asked.push_unique(ask) }
 
@@ -271,7 +274,7 @@ pub fn Model.listing(self) -> Text {
   arrived = @known
     .filter(known => known.status is :filled)
     .sum(known => known.area.width * known.area.height)
-  "SURVEYS 1\nbar {@seabed.width} {@seabed.height} {arrived}"
+  "SURVEYS 1\n{@name} {@seabed.width} {@seabed.height} {arrived}"
 }
 
 // Checks what the server says to the launch at the start of a round.

@@ -1202,6 +1202,65 @@ test "whatever fails, a confirmed piece is kept and the upload can be finished" 
   })
 }
 
+test "whatever fails, a survey has one of its two names, and staff aren't told the wrong one" {
+  set_time_limit(120s)
+  with_server(() => {
+    upload_as("harbor", january())
+    upload_as("old", small_bar())
+    sign_in_staff("ann")
+    reply = simulate(() => send("ann", "RENAME old new"))
+    if each(true, false) { kill() } else { power_loss() }
+    start([])
+
+    sign_in_staff("bo")
+    listing = send("bo", "SURVEYS")
+    name = if listing.contains("new") { "new" } else { "old" }
+    expect listing == "SURVEYS 2\nharbor 3 2 6\n{name} 104 2 208"
+    expect reply is "" or reply == if name == "new" { "OK" } else { "ERR down" }
+    expect_grid("bo", small_bar(), name)
+    expect send("bo", "GRID harbor") == january_grid
+  })
+}
+
+test "when several staff rename at once, each name goes to one survey and none is lost" {
+  with_server(() => {
+    keep_both_months()
+    commands = ["RENAME harbor quay", "RENAME harbor-dec quay", "RENAME harbor jan"]
+    for i in 0..3 { sign_in_staff("bo-{i}") }
+
+    replies = simulate(only: [], () => tasks.map_index(3, i => send("bo-{i}", commands[i])))
+    (december_name, january_name) = match replies {
+      ["OK", "ERR exists", "ERR missing"] => ("harbor-dec", "quay")
+      ["ERR exists" | "ERR missing", "OK", "OK"] => ("quay", "jan")
+      else => panic("no order of the commands gives {replies}")
+    }
+
+    expect send("ann", "SURVEYS").starts_with("SURVEYS 2\n")
+    expect send("ann", "GRID {december_name}") == december_grid
+    expect send("ann", "GRID {january_name}") == january_grid
+  })
+}
+
+// On a slow disk, the question is searched under the old name, and saved after both renames.
+test "a question about a survey that's being renamed isn't saved in the one that takes its name" {
+  with_server(() => {
+    _ = begin("old", bar_with_gap())
+    other = bar_with_gap().with_depth(0, 0, 60)
+    expect announce("other", other.header("jan")) == "NEED overview"
+    for name in ["ann", "bo", "cy"] { sign_in_staff(name) }
+
+    set_disk_fault(:slow(1s))
+    _ = write_bytes("ann", "RENAME bar dec\n", 100ms)
+    _ = write_bytes("bo", "RENAME jan bar\n", 100ms)
+    _ = write_bytes("cy", "ASK bar 30 0,20 180,20\n", 100ms)
+    wait(10s)
+    set_disk_fault(:ok)
+
+    expect [news("ann"), news("bo"), news("cy")] == ["OK", "OK", "ERR missing"]
+    expect begin("again", other) == "NEED cells:192,0,64,64"
+  })
+}
+
 // ## Generated uploads
 
 // Grids are thin unless they're a block, so that they can have many large squares and few cells.

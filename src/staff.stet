@@ -57,7 +57,7 @@ fn remember_if_open(header: Header, question: Question, found: Answer) {
   while not database.state().survey_of(header).questions.has(question) {
     database.change(
       rules.no_caller(),
-      (state, _) => state.remember(header.name, question),
+      (state, _) => state.remember(header, question),
     ) catch Rejection.full {
       if forget_one_settled(header) { continue }
       fail Rejection.full

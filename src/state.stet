@@ -172,16 +172,20 @@ pub fn State.rename(edit self, from: Name, to: Name) {
 // ## Questions
 
 // Saves an undecided question, so that the upload works on it even after its asker has left.
-pub fn State.remember(edit self, name: Name, question: Question) {
+pub fn State.remember(edit self, header: Header, question: Question) {
   claim if (old self).is_valid() { @is_valid() and @only_refines(old self) }
   claim identical(@patches, old @patches)
-  claim if succeeds { @surveys.row(name)?.questions.has(question) == true }
+  claim if succeeds {
+    @surveys.row(header.name) is some(survey)
+      and survey.has_header(header)
+      and survey.questions.has(question)
+  }
 
-  survey = @survey(name)
+  survey = @survey_of(header)
   if not question.fits(survey.grid) { fail Rejection.outside }
   if survey.questions.has(question) { return }
   if survey.questions.size >= max_open_questions { fail Rejection.full }
-  @surveys.put(name, Survey { ..survey, questions: survey.questions + [question] })
+  @surveys.put(header.name, Survey { ..survey, questions: survey.questions + [question] })
 }
 
 // Forgets a settled question, unless a dispute since `seen` may have reopened it.

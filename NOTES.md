@@ -40,6 +40,7 @@
 - Two connections may upload the same grid at once. A piece for a square that the other has already split or filled isn't kept, but still gets `REFUSED` if it contradicts that square's summary. That disputes each part of the square whose cells haven't arrived. A second overview is only checked against the grid's checksum.
 - A name belongs to one grid, known by its size and checksum, until staff drop or rename it. Any launch may resume any survey. If a dropped grid is announced again, a connection that was still sending it starts again at the overview.
 - A survey can be renamed at any stage of its upload, and keeps its pieces, its disputes and its open questions. A launch or a watcher that's still using the old name gets `ERR missing`, unless the same grid has taken that name by then.
+- If the disk fails so that a rename may or may not have been saved, the connection is closed with no reply, since any `ERR` would mean that nothing changed.
 - There's room for 32 surveys, and 64 undecided questions about each. Questions that differ only in beam each take a place. Past that, a new survey or a new undecided question gets `ERR full`. A watcher whose answer is withdrawn gets `UNDECIDED` first, even if the question then can't be saved. Any `ERR` ends a watch.
 - Both of `WIDEST`'s numbers describe the same moment of the upload, and neither is over 255. It saves no question and steers nothing, so it never gets `ERR full`.
 - On a 2048 × 2048 fairway, an `ASK` with any beam takes under two seconds unless it has to make room for its question, and `WIDEST` under ten. `RENAME` takes under ten for any survey.

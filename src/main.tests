@@ -1222,6 +1222,22 @@ test "whatever fails, a survey has one of its two names, and staff aren't told t
   })
 }
 
+test "a rename gets ERR down if the disk is full, and no reply if it may have been saved" {
+  with_server(() => {
+    keep_both_months()
+    is_full = each(true, false)
+    set_disk_fault(if is_full { :full } else { :error })
+    reply = write_bytes("ann", "RENAME harbor quay\n", 10s)
+    expect reply.bytes() == if is_full { "ERR down\n" } else { "" }
+    expect reply.is_closed()
+
+    if is_full {
+      sign_in_staff("bo")
+      expect_both_months("bo")
+    }
+  })
+}
+
 test "when several staff rename at once, each name goes to one survey and none is lost" {
   with_server(() => {
     keep_both_months()

@@ -1,4 +1,5 @@
 // Serves a member of the harbor's staff, one command at a time.
+import error
 import tasks
 import server/listener
 import server/rules
@@ -33,11 +34,23 @@ fn run(edit connection: listener.Connection, command: Command) {
       database.change(rules.no_caller(), (state, _) => state.drop(name))
       connection.send("OK\n")
     }
-    :rename(from, to) => {
-      database.change(rules.no_caller(), (state, _) => state.rename(from, to))
-      connection.send("OK\n")
-    }
+    :rename(from, to) => rename(edit connection, from, to)
   }
+}
+
+// An ERR means that nothing changed, so a rename that may have been saved gets no reply.
+fn rename(edit connection: listener.Connection, from: Name, to: Name) {
+  database.change(
+    rules.no_caller(),
+    (state, _) => state.rename(from, to),
+  ) catch error.Error(failure) {
+    if failure.had_no_effect() { fail failure }
+    Log.line("can't tell whether a rename was saved: {failure}")
+    connection.flush()
+    fail listener.EndReason.aborted
+  }
+
+  connection.send("OK\n")
 }
 
 fn header_of(name: Name) -> Header {

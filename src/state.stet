@@ -115,6 +115,8 @@ pub fn State.snapshot(self, name: Name) -> (Survey, List<Patch>) {
     patches.are_laid_out(result.0.grid, result.1)
   }
 
+  claim if succeeds and @is_valid() { result.1.strictly_sorted((a, b) => comes_before(a, b)) }
+
   // A survey counts as complete exactly when the cells of every patch have arrived.
   claim if succeeds and @is_valid() {
     result.0.is_complete()
@@ -143,6 +145,10 @@ pub fn State.snapshot(self, name: Name) -> (Survey, List<Patch>) {
   (survey, found)
 }
 
+spec fn comes_before(a: Patch, b: Patch) -> Bool {
+  a.square.y < b.square.y or (a.square.y == b.square.y and a.square.x < b.square.x)
+}
+
 pub fn State.drop(edit self, name: Name) {
   claim if (old self).is_valid() { @is_valid() and @only_refines(old self) }
   claim succeeds == (old @surveys).has(name) and not @surveys.has(name)
@@ -157,9 +163,37 @@ pub fn State.drop(edit self, name: Name) {
 
 // Moves a survey and all of its patches to a name that's free.
 pub fn State.rename(edit self, from: Name, to: Name) {
+  claim if (old self).is_valid() { @is_valid() and @only_refines(old self) } by {
+    if succeeds and (old self).is_valid() { moving_keeps_state_valid(old self, self, from, to) }
+  }
+
+  claim if not (old @surveys).has(from) {
+    fails Rejection.missing
+  } else if (old @surveys).has(to) {
+    fails Rejection.exists
+  } else {
+    succeeds
+  }
+
+  claim if fails { identical(self, old self) }
+  claim if succeeds and (old self).is_valid() { @has_moved(old self, from, to) }
+
   survey = @survey(from)
   if @surveys.has(to) { fail Rejection.exists }
-  for key in @patches.keys_in(:under(from)) {
+  keys = @patches.keys_in(:under(from))
+  for done, key in keys {
+    invariant identical(@surveys, old @surveys)
+    invariant every other: PatchKey {
+      @patches.row(other)
+        == if keys[..done].has(other) {
+          none
+        } else if other.0 == to and keys[..done].has((from, other.1, other.2)) {
+          (old @patches).row((from, other.1, other.2))
+        } else {
+          (old @patches).row(other)
+        }
+    }
+
     patch = @patches.get(key) else panic("the key was just listed")
     @patches.remove(key)
     @patches.put((to, key.1, key.2), patch)
@@ -167,6 +201,50 @@ pub fn State.rename(edit self, from: Name, to: Name) {
 
   @surveys.remove(from)
   @surveys.insert(to, survey)
+  prove if (old self).is_valid() { @has_moved(old self, from, to) }
+}
+
+// Returns whether all that `from` had is now under `to`, and nothing else has changed.
+spec fn State.has_moved(self, before: State, from: Name, to: Name) -> Bool {
+  (every name: Name {
+    @surveys.row(name)
+      == if name == from {
+        none
+      } else {
+        before.surveys.row(if name == to { from } else { name })
+      }
+  })
+    and every key: PatchKey {
+      @patches.row(key)
+        == if key.0 == from {
+          none
+        } else {
+          before.patches.row(if key.0 == to { (from, key.1, key.2) } else { key })
+        }
+    }
+}
+
+// Each grid and answer is worked out from a snapshot alone, so a rename changes none of them.
+pub proof fn moving_keeps_snapshots(before: State, after: State, from: Name, to: Name, name: Name) {
+  require before.is_valid(), after.is_valid(), after.has_moved(before, from, to)
+  require before.surveys.has(from), not before.surveys.has(to)
+
+  spec new_name = if name == from { to } else { name }
+  claim if before.snapshot(name) returns earlier {
+    after.snapshot(new_name) returns later and later == earlier
+  }
+
+  if before.snapshot(name) returns (_, earlier) and after.snapshot(new_name) returns (_, later) {
+    prove every key: PatchKey {
+      if key.0 == from {
+        after.patches.row((to, key.1, key.2)) == before.patches.row(key)
+      }
+    }
+
+    prove every patch in earlier { later.has(patch) }
+    prove every patch in later { earlier.has(patch) }
+    same_members_sorted(earlier, later, (a, b) => comes_before(a, b))
+  }
 }
 
 // ## Questions

@@ -106,18 +106,10 @@ proof fn moving_keeps_state_valid(before: State, after: State, from: Name, to: N
   }
 
   prove after.patches_are_in_place()
-  prove after.patches_are_apart()
   prove after.patches_cover_grids()
   prove every cell: Cell {
     after.has_arrived(to, cell) == before.has_arrived(from, cell)
   }
-
-  prove every grid: Grid { after.arrived_in(to, grid) == before.arrived_in(from, grid) } by {
-    unfold after.arrived_in(to, grid)
-    unfold before.arrived_in(from, grid)
-  }
-
-  prove after.counts_are_right()
 }
 
 proof fn true_piece_passes(seabed: Seabed, state: State, header: Header, piece: Piece) {

@@ -51,6 +51,8 @@ A cell is `x,y`, from `0,0` at the top left, and a square is `x,y,width,height`.
 
 The beam is the ship's width in cells, with any margin included. It's a whole number from 1 to 255, and is 1 if it's left out. The ship is a circle of that diameter, centered on a route's cell, and is over every cell that the circle overlaps: the cell `dx,dy` away when `max(0, 2|dx|-1)² + max(0, 2|dy|-1)² < beam²`. So beams 2 and 3 both cover 3 × 3 cells, and beam 4 covers 5 × 5 without the corners. The ship has to stay wholly in the grid, and if it would stick out at an endpoint, the reply is `ERR outside`.
 
+A survey can be renamed before its upload has finished. A launch or a watcher that's using the old name then gets `ERR missing`, and the launch can resume under the new one. A rename that gets any `ERR` has changed nothing. If the connection closes with no reply, the survey has one name or the other, and `SURVEYS` shows which. At the largest size, a rename takes 0.1 to 1 s, and other changes wait for it.
+
 ### Launches
 
 The launch sends `UPLOAD name width height checksum`, to start or to resume. The server then sends `NEED` lines. The launch replies to each with a line for each of its requests, in order.
@@ -87,7 +89,7 @@ An *honest* launch is one whose header and pieces all describe one seabed, as th
 - A piece is only accepted for the grid that its launch announced.
 - None of a refused piece is stored. Its square is marked as disputed, apart from any cells that had already arrived, and nothing outside it changes.
 - No change to the store replaces a summary with anything shallower or deeper, or with a gap that it left out.
-- Until a survey is dropped, a depth that has arrived never changes, and only cells that match its summary clear a disputed square. These two rules are also checked at every save.
+- Until a survey is dropped, a depth that has arrived never changes, and only cells that match its summary clear a disputed square. These two rules are also checked at every save, except for the survey that a rename is moving.
 
 **The finished grid.**
 - After the overview, a survey's squares cover each cell of its grid exactly once, and are read back in order of their top rows. Every change to the store keeps that true.
@@ -95,6 +97,8 @@ An *honest* launch is one whose header and pieces all describe one seabed, as th
 - An honest launch's pieces pass every check, and each one that's still needed is stored in its place.
 - When its upload is complete, every cell of the exported grid is that launch's original, even in a flat square that was never sent. False pieces that were refused along the way make no difference.
 - Cells that are written in plain decimal are read as the same whole numbers, and each row is printed that way.
+
+**Renaming.** A rename is accepted just when a survey has the old name and none has the new one, and otherwise fails with `missing` or `exists`, in that order, and changes nothing. When it's accepted, the new name has the survey's own pieces, disputes and questions, the old name has nothing, and no other survey has changed. What's read back for a grid or an answer is then exactly what it was under the old name.
 
 **Roles.** A connection is only handed to the staff's commands, or to an upload, after it has signed in with that role.
 
@@ -111,6 +115,7 @@ An *honest* launch is one whose header and pieces all describe one seabed, as th
 - The choice and order of requests, which questions are kept, that older data opens, and that an upload comes to an end.
 - That the checksum notices a wrong or misplaced depth.
 - The rest of parsing and printing, checking tokens, and what a stranger is told.
+- That a rename is saved whole or not at all through a crash or a failing disk, that its reply agrees with what was saved, and that it works with 32 surveys and at the largest size.
 - Resuming after a cut link or a crash, and connections that act at the same time.
 
-The tests play generated uploads through the whole server, with several questions and beams, false pieces, cut links, power cuts and dropped surveys, and compare each request and answer with a slow model. They also inject disk faults, and run grids of the largest size through the built programs. slow/timed.sh checks the time limits for `ASK` and `WIDEST`, which need an optimized build.
+The tests play generated uploads through the whole server, with several questions and beams, false pieces, cut links, power cuts, and dropped and renamed surveys, and compare each request and answer with a slow model. They also inject disk faults, and run grids of the largest size through the built programs. slow/timed.sh checks the time limits for `ASK`, `WIDEST` and `RENAME`, which need an optimized build.

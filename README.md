@@ -78,43 +78,51 @@ A piece whose extremes, gaps or checksum differ from its summary's gets `REFUSED
 
 ## What's proved
 
-An *honest* launch is one whose header and pieces all describe one seabed, as the protocol says (src/original.stet).
+A launch is *honest* if its header and pieces all describe one seabed, as the protocol says (src/original.stet). That the `launch` program here is honest, and reads its file correctly, is only tested.
 
-**Routes.** For any seabed that agrees with a survey's stored pieces, an open route is unbroken and joins the two endpoints, and every cell under the ship along it is in the grid, surveyed and of the required depth. If the answer is a barrier, no such route exists. Each of a barrier's cells is too shallow or unsurveyed, and they'd stop that ship even if every other cell were deep. An honest launch's own seabed always agrees, and no stored piece is left off the chart that's searched. The search itself isn't proved, so each route and barrier is checked on every call, and it's those checks that are proved. Working out where a ship of each beam has room is proved outright, against the formula above.
+**Answers.** These hold if what the server has accepted is true of the seabed, as it always is from an honest launch.
+- An open route is unbroken and joins the two endpoints. Every cell under the ship along it is in the grid, surveyed and deep enough, by the formula above for the ship's shape.
+- If the answer is a barrier, no such route exists. Each of its cells is too shallow or unsurveyed, and they'd stop that ship even if every other cell were deep.
+- A ship of each beam up to `WIDEST`'s first number has a route. No ship of a beam above its second, up to 255, has one.
 
-**The widest ship.** For any such seabed, a ship of each beam up to `WIDEST`'s first number has a route, and no ship of a beam above its second has one. That covers beams up to 255, and rests on the same checks.
+The search itself isn't proved. Each route and barrier that it finds is checked on every call, and it's those checks that are proved. Nothing proves that a question is ever settled, since `UNDECIDED` breaks none of these rules.
 
 **Contradictions.**
-- A square's quarters or cells are refused exactly when they don't add up to its summary, or a flat quarter's checksum is wrong. An overview is checked in the same way against the grid's checksum. If another connection has split the square meanwhile, its summary is rebuilt from its quarters'. That this always works is only tested.
+- A square's quarters or cells are refused exactly when they don't add up to its summary, or a flat quarter's checksum is wrong. If another connection has split the square meanwhile, finding its old summary is only tested.
+- An overview is only accepted if it adds up to the grid's checksum, and each flat square's checksum is right.
 - A piece is only accepted for the grid that its launch announced.
-- None of a refused piece is stored. Its square is marked as disputed, apart from any cells that had already arrived, and nothing outside it changes.
-- No change to the store replaces a summary with anything shallower or deeper, or with a gap that it left out.
-- Until a survey is dropped, a depth that has arrived never changes, and only cells that match its summary clear a disputed square. These two rules are also checked at every save, except for the survey that a rename is moving.
+- None of a refused piece is stored. Its square is marked as disputed, apart from any cells that had already arrived, and no other square changes.
+- An accepted piece never makes a square shallower or deeper than its summary said, or adds a gap that it left out.
+- Until a survey is dropped, a depth that has arrived never changes, and only cells that match its summary clear a disputed square.
 
 **The finished grid.**
-- After the overview, a survey's squares cover each cell of its grid exactly once, and are read back in order of their top rows. Every change to the store keeps that true.
+- After the overview, a survey's squares always cover each cell of its grid exactly once.
 - The count of cells received is exact, so a survey is complete just when all of its cells have arrived.
 - An honest launch's pieces pass every check, and each one that's still needed is stored in its place.
 - When its upload is complete, every cell of the exported grid is that launch's original, even in a flat square that was never sent. False pieces that were refused along the way make no difference.
 - Cells that are written in plain decimal are read as the same whole numbers, and each row is printed that way.
 
-**Renaming.** A rename is accepted just when a survey has the old name and none has the new one, and otherwise fails with `missing` or `exists`, in that order, and changes nothing. When it's accepted, the new name has the survey's own pieces, disputes and questions, the old name has nothing, and no other survey has changed. What's read back for a grid or an answer is then exactly what it was under the old name.
+**Renaming.**
+- A rename is refused as `missing` if no survey has the old name, and otherwise as `exists` if any has the new one. Either refusal changes nothing.
+- Any other rename moves the survey's pieces, disputes and questions to the new name, and leaves nothing under the old one. Saving that is only tested.
+- The grid and the answers are worked out from exactly the same pieces as before, and the rename changes no other survey.
 
-**Roles.** A connection is only handed to the staff's commands, or to an upload, after it has signed in with that role.
+**Roles.** A connection only gets to the staff's commands, or to an upload, after sign-in has given it that role. Checking the token is only tested.
 
 ### Where the proofs stop
 
-- **A false piece may pass the checks.** The checksum catches accidents and not forgery, and doesn't cover a summary's extremes, its gaps or its place in a line. So a summary that hides a shoal, or two that are swapped, can give a wrong `OPEN` until a finer piece disputes them, or a wrong `BARRIER`.
-- They take the word of Stet's store for what its tables do. They start from an empty store, and nothing checks that the squares in a data folder cover their grids.
-- They're about the functions that check, store, search and export. Passing values between those and a connection is only tested.
+- **A false piece may pass the checks.** The checksum catches accidents and not forgery, and doesn't cover a summary's extremes, its gaps or its place in a line. So a summary that hides a shoal, or two that are swapped, can give a wrong `OPEN`, `BARRIER` or `WIDEST`. A false summary is trusted until a finer piece of its own square is refused.
+- The proofs trust Stet's store, and assume that only this server has written the data folder. Nothing checks at startup that the saved squares cover their grids.
+- They're about one step at a time: checking a piece, making a change, finding an answer or exporting a row. Passing values between those steps and a connection is only tested.
 
 ### What's only tested
 
 - That a question is answered as soon as the pieces allow, that an open route is a shortest one, and that watchers hear of changes.
 - Just which shoals a barrier lists, and in what order, and that `WIDEST`'s numbers are the greatest that `ASK` would allow.
-- The choice and order of requests, which questions are kept, that older data opens, and that an upload comes to an end.
+- The choice and order of requests, that older data opens, and that an upload comes to an end.
+- That an open question is kept until it's settled. REVIEWS.md has a case where two quick renames lose one.
 - That the checksum notices a wrong or misplaced depth.
-- The rest of parsing and printing, checking tokens, and what a stranger is told.
+- The rest of parsing and printing, and what a stranger is told.
 - That a rename is saved whole or not at all through a crash or a failing disk, that its reply agrees with what was saved, and that it works with 32 surveys and at the largest size.
 - Resuming after a cut link or a crash, and connections that act at the same time.
 

@@ -36,3 +36,40 @@ I saw each of these. README.md or NOTES.md already names the first four.
 - 32 such surveys uploaded at once, renamed by 32 staff, and 12 kills during or just after a rename.
 - Odd commands, names and grid files, a `DROP` that's cut off, wrong roles and tokens, and a watch that's silent for seven minutes.
 - A second server on one data folder, a log that can't grow, and a log cut short. The last is taken for a crash, so the server logs it, and starts without the changes that were cut.
+
+## 2027-01-08, a second look, at d25ed40
+
+One more small bug. Again I found no panic, and no wrong depth or answer from an honest launch.
+
+### The bug: when commands are sent together, the first reply waits for the last
+
+**Input.** Upload the grid of the bug above as `lock`, to `DONE`. As staff, send these 13 lines in one write, as README.md's `printf` example does:
+- `ASK lock 50 200,1000 1800,1000 201`
+- `WIDEST lock D 200,1000 1800,1000`, for each D from 50 to 61
+
+**The right answer** is `OPEN` within two seconds, which NOTES.md promises for this grid. Nothing is ahead of that `ASK`, and sent alone it takes 0.1 s.
+
+**The program** sent nothing for 15 to 17 s, and then all 13 replies. Likewise, a `RENAME` ahead of those `WIDEST`s got its `OK` after 12 s, against the ten promised. The first of 36 `WIDEST`s took 38 s, and the first of 60 undecided `ASK`s took 2.8 s.
+
+**A reply can go stale while it waits.** Upload the grid again, with `80..101` in place of `20..101` in the overview's summary of `960,0,64,64`, until that square's cells are requested. Send `ASK name 50 990,30 1010,30` and the twelve `WIDEST`s, and a second later send the true cells, which get `REFUSED`. Another connection's `ASK` then says `UNDECIDED`. The first one got `OPEN`, across the shoal at `1000,30`, 10 to 14 s after the refusal, in three tries out of three.
+
+A client that waits for each reply before its next command isn't affected.
+
+### For the owner to decide
+
+I saw each of these.
+1. **A summary that hides a rock is among the last to be checked.** The shallowest squares are collected first, and an `OPEN` steers nothing. In a 2048 × 2048 fairway, with one square's `12..152` sent as `145..152`, a watched route over the rock stood until round 1,008 of 1,024. Should the squares under an open route come first?
+2. **Two signs of a false summary leave its `OPEN` standing.** One is a second connection's overview, which said `10..101` where the first said `90..101`, and was passed in silence. NOTES.md names that gap. The other is a line of cells that showed the shoal but was one cell short, which got `ERR bad` and disputed nothing.
+3. **One wrong digit in a summary's extremes costs the whole upload.** Every honest resume gets `ERR disputed`, and `GRID` gives none of the cells that arrived. README.md says to drop the survey, which means sending it all again over the slow link.
+4. **With many watchers, a withdrawal is late.** A lone watcher lost its false route 0.1 s after the `REFUSED`. The last of 101 lost it after 3.7 s.
+5. **A data folder that's replaced while the server runs loses what comes next.** I moved it aside and put a copy in its place, as a restore might. The next upload got `DONE`, nothing was logged, and after a restart that survey was gone. Deleting the folder does give `ERR down`. README.md could say to stop the server first.
+6. **A grid file that's cut inside its last number is uploaded as it is.** `100 100\n100 10` gave a last depth of 10, with no warning. The missing newline is the only sign.
+7. **The server starts with tokens that can't do their job.** One that's in both variables signs in as staff, though NOTES.md says that they're separate. One with a space in it, or of 256 characters, always gets `ERR bad`.
+
+### What I tried, and found right
+- 554 random grids, each sent by four connections at once, three of them with false pieces, under three watchers. I checked each `REFUSED`, each watcher's kinds of answer, the water under its routes, and the finished grid.
+- How early the answer comes at the largest size, among scattered rocks or gaps, and with a blocked or walled-in endpoint. All twelve questions were settled within 1% of the upload.
+- 300 single flipped bits in the data folder. The server either exited with 4 or gave every depth.
+- 60 rounds of upload, drop and rename at the largest size. Memory stayed under 150 MB, and the log was rewritten as it grew.
+- `GRID` while its survey is dropped and replaced, during a shutdown, and to slow readers. One that read 1,200 bytes a second was reset after 107 s, but not with a small receive buffer, so I put that down to the loopback's large one.
+- A handover by `STET_TAKE_OVER` during an upload, 200 stalled strangers with few file descriptors, a linked data folder, a linked or piped grid file, and tokens that look like the start of an HTTP request.

@@ -1,5 +1,5 @@
 #!/bin/bash
-# Builds the programs as README.md says, and holds test/beams.py and test/rename.py to their time
+# Builds the programs as README.md says, and holds three of the scripts in test/ to their time
 # limits. Run this from the project's top, on a machine that's otherwise idle.
 set -e
 export BIN=$(mktemp -d) PORT=${PORT:-9000}
@@ -12,3 +12,4 @@ scripts=$PWD/test
 cd "$BIN"
 "$scripts/beams.py" --timed
 "$scripts/rename.py" --timed
+"$scripts/together.py" --timed

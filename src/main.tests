@@ -1023,6 +1023,29 @@ test "a launch that's still sending a renamed survey goes on with the same grid 
   })
 }
 
+// ## Lines that are sent together
+
+// Returns what comes back before a slow disk has saved anything.
+fn send_on_slow_disk(connection: Str, lines: [Str]) -> Text {
+  set_disk_fault(:slow(5s))
+  reply = write_bytes_until(connection, "{lines.join("\n")}\n", 1s, _ => false)
+  reply.bytes().utf8_lossy().trim_end()
+}
+
+test "staff's reply doesn't wait for the slow command behind it" {
+  with_server(() => {
+    _ = begin("launch", december())
+    (command, reply) = each(
+      ("ASK bar 99 0,0 2,0", "BARRIER 0,0"),
+      ("WATCH bar 99 0,0 2,0", "BARRIER 0,0\nSTOPPED"),
+      ("WIDEST bar 50 0,0 2,0", "WIDEST 0 1"),
+      ("SURVEYS", "SURVEYS 1\nbar 3 2 0"),
+      ("GRID quay", "ERR missing"),
+    )
+    expect send_on_slow_disk("ann", ["STAFF {staff_token}", command, "DROP bar"]) == "OK\n{reply}"
+  })
+}
+
 // ## Races and failures
 
 // Two large squares, with a shoal in the second that a question has to look into.

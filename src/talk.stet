@@ -2,9 +2,11 @@
 import error
 import net
 import server/listener
+import server/saved_state
 import ./access { Credentials }
 import ./protocol
 import ./rejection { Rejection }
+import ./searches
 import ./staff
 import ./upload
 
@@ -28,9 +30,19 @@ pub fn handle_connection(edit connection: listener.Connection, credentials: Cred
   }
 }
 
+// While more of the client's input is waiting, `send` holds its bytes back until a flush.
+spec fn has_flushed_every_reply() -> Bool {
+  after listener.Connection.send(_, _) returned _ { listener.Connection.flush returned _ }
+}
+
 fn converse(edit connection: listener.Connection, credentials: Credentials) {
   claim before staff.serve(_) { Credentials.sign_in returned :staff }
   claim before upload.pull(_, _) { Credentials.sign_in returned :launch }
+
+  // No reply is held back while a later line is read, saved or searched for.
+  claim before listener.Connection.read_line(_, _) { has_flushed_every_reply() }
+  claim before saved_state.Database.change(_) { has_flushed_every_reply() }
+  claim before searches.run(_) { has_flushed_every_reply() }
 
   connection.mark_idle()
   greeting = connection.read_line(protocol.max_command_size).utf8_lossy()

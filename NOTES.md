@@ -14,6 +14,7 @@
 8. A renamed survey gives the same grid and the same answers as it did under its old name.
 9. Even after a crash, a renamed survey has exactly one of its two names, and it's the new one if staff got `OK`.
 10. A rename changes or replaces no other survey, and one that's turned down changes nothing.
+11. No reply waits for a later command.
 
 ## Other rules
 
@@ -43,5 +44,5 @@
 - If the disk fails so that a rename may or may not have been saved, the connection is closed with no reply, since any `ERR` would mean that nothing changed.
 - There's room for 32 surveys, and 64 undecided questions about each. Questions that differ only in beam each take a place. Past that, a new survey or a new undecided question gets `ERR full`. A watcher whose answer is withdrawn gets `UNDECIDED` first, even if the question then can't be saved. Any `ERR` ends a watch.
 - Both of `WIDEST`'s numbers describe the same moment of the upload, and neither is over 255. It saves no question and steers nothing, so it never gets `ERR full`.
-- On a 2048 × 2048 fairway, an `ASK` with any beam takes under two seconds unless it has to make room for its question, and `WIDEST` under ten. `RENAME` takes under ten for any survey.
+- On a 2048 × 2048 fairway, an `ASK` with any beam takes under two seconds unless it has to make room for its question, and `WIDEST` under ten. `RENAME` takes under ten for any survey. A command's time counts from its arrival or the reply before it, whichever is later.
 - A connection that's silent for five minutes is closed, unless it's watching.

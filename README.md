@@ -33,7 +33,7 @@ Each of the server's two variables holds `name:token` pairs, separated by commas
 
 ## The protocol
 
-It's lines of text. The first is `LAUNCH token` or `STAFF token`, and gets `OK`. Any request may get `ERR word`, and src/rejection.stet explains each word but `down`, which means that a change couldn't be saved. An error closes a launch's connection. Staff's stays open, except after `bad` or `down`.
+It's lines of text. The first is `LAUNCH token` or `STAFF token`, and gets `OK`. Any request may get `ERR word`, and src/rejection.stet explains each word but `down`, which means that a change couldn't be saved. An error closes a launch's connection. Staff's stays open, except after `bad` or `down`. Several lines may be sent together, and each reply is sent, in order, as soon as it's ready.
 
 A cell is `x,y`, from `0,0` at the top left, and a square is `x,y,width,height`. A depth is a signed 32-bit number in any unit, and larger is deeper. A grid has 1 to 2048 cells each way. A survey's name has 1 to 64 lower-case letters, digits and hyphens.
 
@@ -106,6 +106,8 @@ The search itself isn't proved. Each route and barrier that it finds is checked 
 - A rename is refused as `missing` if no survey has the old name, and otherwise as `exists` if any has the new one. Either refusal changes nothing.
 - Any other rename moves the survey's pieces, disputes and questions to the new name, and leaves nothing under the old one. Saving that is only tested.
 - The grid and the answers are worked out from exactly the same pieces as before, and the rename changes no other survey.
+
+**Replies.** Each reply is handed to the network before the server reads that connection's next line, or saves or searches for it. How long a reply takes is only tested.
 
 **Roles.** A connection only gets to the staff's commands, or to an upload, after sign-in has given it that role. Checking the token is only tested.
 

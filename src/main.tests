@@ -1046,6 +1046,25 @@ test "staff's reply doesn't wait for the slow command behind it" {
   })
 }
 
+test "a launch's OK, NEED and REFUSED don't wait for the lines behind them" {
+  with_server(() => {
+    seabed = Seabed.filled_by(128, 1, (x, _) => i32(5 + x % 2))
+    pieces = seabed.with_depth(0, 0, 1).reply("NEED cells:0,0,64,1 cells:64,0,64,1") else ""
+    lines = [
+      "LAUNCH {launch_token}",
+      seabed.header("bar"),
+      seabed.piece("overview") else "",
+      pieces,
+    ]
+    expect send_on_slow_disk("launch", lines) == "OK"
+
+    // Each of these follows a save.
+    for reply in ["NEED overview", "NEED cells:0,0,64,1 cells:64,0,64,1", "REFUSED 0,0,64,1"] {
+      expect write_bytes("launch", "", 10s).bytes() == "{reply}\n"
+    }
+  })
+}
+
 // ## Races and failures
 
 // Two large squares, with a shoal in the second that a question has to look into.

@@ -20,6 +20,7 @@ pub fn serve(edit connection: listener.Connection) {
     line = connection.read_line(protocol.max_command_size).utf8_lossy()
     command = protocol.parse_command(line) else fail Rejection.bad
     run(edit connection, command) catch Rejection(reason) { connection.send("ERR {reason.name}\n") }
+    connection.flush()
   }
 }
 
@@ -46,7 +47,6 @@ fn rename(edit connection: listener.Connection, from: Name, to: Name) {
   ) catch error.Error(failure) {
     if failure.had_no_effect() { fail failure }
     Log.line("can't tell whether a rename was saved: {failure}")
-    connection.flush()
     fail listener.EndReason.aborted
   }
 

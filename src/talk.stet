@@ -48,6 +48,7 @@ fn converse(edit connection: listener.Connection, credentials: Credentials) {
   greeting = connection.read_line(protocol.max_command_size).utf8_lossy()
   role = credentials.sign_in(connection.socket, greeting)
   connection.send("OK\n")
+  connection.flush()
   if role is :staff { return staff.serve(edit connection) }
 
   connection.mark_idle()

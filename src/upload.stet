@@ -20,10 +20,12 @@ pub fn pull(edit connection: listener.Connection, header: Header) {
     if requests.is_empty() { break }
 
     connection.send("{protocol.need_line(requests)}\n")
+    connection.flush()
     for request in requests {
       if receive(edit connection, header, request) is some(square) {
         planner.note_refusal(square)
         connection.send("REFUSED {protocol.square_word(square)}\n")
+        connection.flush()
       }
     }
   }

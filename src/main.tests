@@ -979,6 +979,26 @@ test "a rename needs no spare place and frees none, and never replaces even the 
   })
 }
 
+test "a survey can only be renamed once it's finished, and until then its launch and watcher go on" {
+  with_server(() => {
+    upload_as("lock-dec", january())
+    expect announce("launch", "UPLOAD harbor 3 2 7db2fbd5b40ea2f5") == "NEED overview"
+    sign_in_staff("ann")
+    sign_in_staff("bo")
+    expect send("bo", "WATCH harbor 50 0,0 2,0") == "UNDECIDED"
+    expect send("ann", "RENAME harbor dec") == "ERR incomplete"
+    expect send("ann", "RENAME harbor lock-dec") == "ERR exists"
+    expect send("ann", "RENAME harbor harbor") == "ERR exists"
+    expect send("ann", "RENAME quay dec") == "ERR missing"
+
+    expect send("launch", "31..92?/7db2fbd5b40ea2f5") == "NEED cells:0,0,3,2"
+    expect send("ann", "RENAME harbor dec") == "ERR incomplete"
+    expect send("launch", "90 31 80 92 55 ?") == "DONE"
+    expect news("bo") == "BARRIER 1,0 2,1\nCOMPLETE"
+    expect send("ann", "RENAME harbor dec") == "OK"
+  })
+}
+
 test "an unfinished survey takes its questions and disputes along, and is finished under its new name" {
   with_server(() => {
     need = begin_with_question(bar_with_gap(), "ASK bar 30 0,20 180,20")

@@ -178,6 +178,15 @@ pub fn State.rename(edit self, from: Name, to: Name) {
   claim if fails { identical(self, old self) }
   claim if succeeds and (old self).is_valid() { @has_moved(old self, from, to) }
 
+  // Every unfinished upload is left under the name that its launch knows, just as it was.
+  claim every name: Name {
+    if (old @surveys).row(name) is some(survey) and not survey.is_complete() {
+      @surveys.row(name) == survey and every key: PatchKey {
+        key.0 != name or @patches.row(key) == (old @patches).row(key)
+      }
+    }
+  }
+
   survey = @survey(from)
   if @surveys.has(to) { fail Rejection.exists }
   keys = @patches.keys_in(:under(from))

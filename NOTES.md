@@ -1,7 +1,7 @@
 # Notes
 
 ## Open questions about the spec
-- **What should happen to an upload or a watch that's under way when its survey is renamed?** We end it with `ERR missing`, as after a drop, since a launch already understands that. Nothing that was confirmed is lost, and the launch can finish under the new name. But a launch that simply runs its old command again starts a second survey under the old name. The alternative is to refuse to rename an unfinished survey, which the ticket doesn't list.
+None.
 
 ## Rules that must always hold
 1. A route is called open only if it's unbroken, and every cell under the ship, all the way along it, is in the grid and proven to be deep enough. An unsurveyed cell never is.
@@ -15,6 +15,7 @@
 9. Even after a crash, a renamed survey has exactly one of its two names, and it's the new one if staff got `OK`.
 10. A rename changes or replaces no other survey, and one that's turned down changes nothing.
 11. No reply waits for a later command.
+12. Whatever staff rename, an unfinished upload can resume under its own name, with its pieces and undecided questions.
 
 ## Other rules
 
@@ -29,6 +30,8 @@
 - A barrier leaves out a shoal that the ship could only come over while sticking out of the grid. A shoal that only joins the grid's edge to the first endpoint's own water is an island, as it is for beam 1.
 - The two-second limit doesn't cover an `ASK` that finds all 64 places taken. `ERR full` means that all 64 questions are still undecided, and finding that out takes about 7 s at the largest size.
 - Launches and staff sign in with separate tokens. Choosing good ones is left to whoever runs the server.
+- An unfinished survey can't be renamed, since its launch would be stranded.
+- If the disk fails so that a rename may or may not have been saved, the connection is closed with no reply, since any `ERR` would mean that nothing changed.
 
 ### The rest
 - A cell of exactly the required depth is deep enough. The cells under the ship at both endpoints have to be deep enough too, and if it would stick out of the grid at either, the reply is `ERR outside`.
@@ -40,8 +43,7 @@
 - A square that's flat, or wholly unsurveyed, is filled in from its summary and never requested.
 - Two connections may upload the same grid at once. A piece for a square that the other has already split or filled isn't kept, but still gets `REFUSED` if it contradicts that square's summary. That disputes each part of the square whose cells haven't arrived. A second overview is only checked against the grid's checksum.
 - A name belongs to one grid, known by its size and checksum, until staff drop or rename it. Any launch may resume any survey. If a dropped grid is announced again, a connection that was still sending it starts again at the overview.
-- A survey can be renamed at any stage of its upload, and keeps its pieces, its disputes and its open questions. A launch or a watcher that's still using the old name gets `ERR missing`, unless the same grid has taken that name by then.
-- If the disk fails so that a rename may or may not have been saved, the connection is closed with no reply, since any `ERR` would mean that nothing changed.
+- A survey is finished, and can be renamed, as soon as its last cells are saved. A launch or a watcher that hasn't been told by then gets `ERR missing`, unless the same grid has taken the old name.
 - There's room for 32 surveys, and 64 undecided questions about each. Questions that differ only in beam each take a place. Past that, a new survey or a new undecided question gets `ERR full`. A watcher whose answer is withdrawn gets `UNDECIDED` first, even if the question then can't be saved. Any `ERR` ends a watch.
 - Both of `WIDEST`'s numbers describe the same moment of the upload, and neither is over 255. It saves no question and steers nothing, so it never gets `ERR full`.
 - On a 2048 × 2048 fairway, an `ASK` with any beam takes under two seconds unless it has to make room for its question, and `WIDEST` under ten. `RENAME` takes under ten for any survey. A command's time counts from its arrival or the reply before it, whichever is later.

@@ -47,11 +47,11 @@ A cell is `x,y`, from `0,0` at the top left, and a square is `x,y,width,height`.
 | `SURVEYS` | `SURVEYS n`, and then `name width height cells-received` for each. |
 | `GRID name` | `GRID width height`, and then the rows. The upload has to be complete. |
 | `DROP name` | `OK`, once the survey is removed. |
-| `RENAME old new` | `OK`, once the survey is saved under the new name, which frees the old one. It's `ERR missing` if no survey has the old name, and otherwise `ERR exists` if any has the new one. It needs no spare place. |
+| `RENAME old new` | `OK`, once the survey is saved under the new name, which frees the old one. It's `ERR missing` if no survey has the old name, otherwise `ERR exists` if any has the new one, and otherwise `ERR incomplete` if the upload is unfinished. It needs no spare place. |
 
 The beam is the ship's width in cells, with any margin included. It's a whole number from 1 to 255, and is 1 if it's left out. The ship is a circle of that diameter, centered on a route's cell, and is over every cell that the circle overlaps: the cell `dx,dy` away when `max(0, 2|dx|-1)² + max(0, 2|dy|-1)² < beam²`. So beams 2 and 3 both cover 3 × 3 cells, and beam 4 covers 5 × 5 without the corners. The ship has to stay wholly in the grid, and if it would stick out at an endpoint, the reply is `ERR outside`.
 
-A survey can be renamed before its upload has finished. A launch or a watcher that's using the old name then gets `ERR missing`, and the launch can resume under the new one. A rename that gets any `ERR` has changed nothing. If the connection closes with no reply, the survey has one name or the other, and `SURVEYS` shows which. At the largest size, a rename takes 0.1 to 1 s, and other changes wait for it.
+Only a finished survey can be renamed. A launch that missed its `DONE` before the rename starts a new survey under the old name, if it's run again. A rename that gets any `ERR` has changed nothing, and the survey's launches and watchers carry on. If the connection closes with no reply, the survey has one name or the other, and `SURVEYS` shows which. At the largest size, a rename takes 0.1 to 1 s, and other changes wait for it.
 
 ### Launches
 
@@ -103,8 +103,9 @@ The search itself isn't proved. Each route and barrier that it finds is checked 
 - Cells that are written in plain decimal are read as the same whole numbers, and each row is printed that way.
 
 **Renaming.**
-- A rename is refused as `missing` if no survey has the old name, and otherwise as `exists` if any has the new one. Either refusal changes nothing.
-- Any other rename moves the survey's pieces, disputes and questions to the new name, and leaves nothing under the old one. Saving that is only tested.
+- A rename is refused as `missing` if no survey has the old name, otherwise as `exists` if any has the new one, and otherwise as `incomplete` if the upload is unfinished. A refusal changes nothing.
+- No rename changes an unfinished survey's name, pieces or questions.
+- A rename that isn't refused moves the whole survey to the new name, and leaves nothing under the old one. Saving that is only tested.
 - The grid and the answers are worked out from exactly the same pieces as before, and the rename changes no other survey.
 
 **Replies.** Each reply is handed to the network before the server reads that connection's next line, or saves or searches for it. How long a reply takes is only tested.

@@ -999,47 +999,51 @@ test "a survey can only be renamed once it's finished, and until then its launch
   })
 }
 
-test "an unfinished survey takes its questions and disputes along, and is finished under its new name" {
+test "an unfinished survey keeps its name, with its questions and disputes" {
   with_server(() => {
     need = begin_with_question(bar_with_gap(), "ASK bar 30 0,20 180,20")
     expect play_round("launch", bar_with_gap().with_depth(100, 3, 9), need)
       == "REFUSED 64,0,64,64\nNEED cells:192,0,64,64"
-    expect send("ann", "RENAME bar dec") == "OK"
-    expect play_round("launch", bar_with_gap(), "NEED cells:192,0,64,64") == "ERR missing"
+    expect send("ann", "RENAME bar dec") == "ERR incomplete"
 
     // Only the question puts this square first, and only the dispute asks for its cells.
-    expect announce("again", bar_with_gap().header("dec")) == "NEED cells:64,0,64,64"
+    expect announce("again", bar_with_gap().header("bar")) == "NEED cells:64,0,64,64"
     expect finish("again", bar_with_gap(), "NEED cells:64,0,64,64") == "DONE"
-    expect_grid("ann", bar_with_gap(), "dec")
+    expect_grid("ann", bar_with_gap())
   })
 }
 
+// The survey is finished and renamed in the pause after the watcher's search.
 test "a launch or a watcher of a renamed survey never reaches another grid that takes its name" {
   with_server(() => {
     upload_as("jan", january())
     expect begin("old", december()) == "NEED cells:0,0,3,2"
+    expect announce("new", december().header("bar")) == "NEED cells:0,0,3,2"
     sign_in_staff("ann")
     sign_in_staff("bo")
     expect send("bo", "WATCH bar 50 0,0 2,0") == "UNDECIDED"
+    expect send("new", "90 31 80 92 55 ?") == "DONE"
     expect send("ann", "RENAME bar dec\nRENAME jan bar") == "OK\nOK"
 
     expect news("bo") == "ERR missing"
     expect send("old", "90 31 80 92 55 ?") == "ERR missing"
-    expect send("ann", "SURVEYS") == "SURVEYS 2\nbar 3 2 6\ndec 3 2 0"
+    expect send("ann", "SURVEYS") == "SURVEYS 2\nbar 3 2 6\ndec 3 2 6"
     expect send("ann", "GRID bar") == january_grid
   })
 }
 
-test "a launch that's still sending a renamed survey goes on with the same grid that takes its name" {
+test "a launch that missed its DONE before a rename starts a new survey under the old name" {
   with_server(() => {
     need = begin("old", slope())
+    expect finish("other", slope(), announce("other", slope().header("bar"))) == "DONE"
     sign_in_staff("ann")
     expect send("ann", "RENAME bar dec") == "OK"
     expect announce("new", slope().header("bar")) == "NEED overview"
 
     expect play_round("old", slope(), need) == "NEED overview"
+    expect send("ann", "SURVEYS") == "SURVEYS 2\nbar 192 64 0\ndec 192 64 12288"
     expect finish("old", slope(), "NEED overview") == "DONE"
-    expect send("ann", "SURVEYS") == "SURVEYS 2\nbar 192 64 12288\ndec 192 64 0"
+    expect send("ann", "SURVEYS") == "SURVEYS 2\nbar 192 64 12288\ndec 192 64 12288"
   })
 }
 
@@ -1319,23 +1323,28 @@ test "when several staff rename at once, each name goes to one survey and none i
   })
 }
 
-// On a slow disk, the question is searched under the old name, and saved after both renames.
+// On a slow disk, the question is searched before the last piece is saved, and is saved itself
+// after another grid has taken the name.
 test "a question about a survey that's being renamed isn't saved in the one that takes its name" {
   with_server(() => {
-    _ = begin("old", bar_with_gap())
     other = bar_with_gap().with_depth(0, 0, 60)
-    expect announce("other", other.header("jan")) == "NEED overview"
-    for name in ["ann", "bo", "cy"] { sign_in_staff(name) }
+    expect announce("old", bar_with_gap().header("bar")) == "NEED overview"
+    var need = play_round("old", bar_with_gap(), "NEED overview")
+    while need != "NEED cells:128,0,64,64" { need = play_round("old", bar_with_gap(), need) }
+
+    expect send("other", "LAUNCH {launch_token}") == "OK"
+    for name in ["ann", "bo"] { sign_in_staff(name) }
 
     set_disk_fault(:slow(1s))
+    _ = write_bytes("old", "{bar_with_gap().reply(need) else ""}\n", 100ms)
     _ = write_bytes("ann", "RENAME bar dec\n", 100ms)
-    _ = write_bytes("bo", "RENAME jan bar\n", 100ms)
-    _ = write_bytes("cy", "ASK bar 30 0,20 180,20\n", 100ms)
+    _ = write_bytes("other", "{other.header("bar")}\n", 100ms)
+    _ = write_bytes("bo", "ASK bar 51 130,20 180,20\n", 100ms)
     wait(10s)
     set_disk_fault(:ok)
 
-    expect [news("ann"), news("bo"), news("cy")] == ["OK", "OK", "ERR missing"]
-    expect begin("again", other) == "NEED cells:192,0,64,64"
+    expect [news("ann"), news("other"), news("bo")] == ["OK", "NEED overview", "ERR missing"]
+    expect play_round("other", other, "NEED overview") == "NEED cells:192,0,64,64"
   })
 }
 
@@ -1469,17 +1478,12 @@ fn Upload.start_over(edit self) {
   if @said != "NEED overview" { @hear(play_round(@launch(), @model.seabed, @said)) }
 }
 
-// The launch loses the round that it was sending, and resumes under the new name.
+// Until the survey is finished, it keeps its name and the launch carries on.
 fn Upload.rename(edit self) {
   others = ["ba", "bar", "bar-2"].filter(name => name != @model.name)
   name = others[@rng.below(others.size)]
-  expect send(@staff(), "RENAME {@model.name} {name}") == "OK"
-  if not @requests().is_empty() {
-    expect play_round(@launch(), @model.seabed, @said) == "ERR missing"
-  }
-
-  @model.rename(name)
-  @reconnect()
+  reply = send(@staff(), "RENAME {@model.name} {name}")
+  expect reply == @model.rename(name)
 }
 
 // The beam is cut down to one that fits the grid.
@@ -1545,6 +1549,7 @@ test "through questions, false pieces and interruptions, the server agrees with 
 
     while upload.said != "DONE" { upload.take_step(:honest_round) }
 
+    upload.take_step(:rename)
     expect_grid(upload.staff(), seabed, upload.model.name)
   })
 }

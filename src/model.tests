@@ -193,7 +193,15 @@ pub fn Model.drop(edit self) {
   @refused.clear()
 }
 
-pub fn Model.rename(edit self, name: Str) { @name = name }
+// Returns what staff are told.
+pub fn Model.rename(edit self, name: Str) -> Text {
+  if @known.is_empty() or @known.any(known => known.status is not :filled) {
+    return "ERR incomplete"
+  }
+
+  @name = name
+  "OK"
+}
 
 pub fn Model.ask(edit self, ask: Ask) { @asked.push_unique(ask) }
 

@@ -161,7 +161,7 @@ pub fn State.drop(edit self, name: Name) {
   _ = @patches.remove_range(:under(name))
 }
 
-// Moves a survey and all of its patches to a name that's free.
+// Moves a finished survey and all of its patches to a name that's free.
 pub fn State.rename(edit self, from: Name, to: Name) {
   claim if (old self).is_valid() { @is_valid() and @only_refines(old self) } by {
     if succeeds and (old self).is_valid() { moving_keeps_state_valid(old self, self, from, to) }
@@ -171,6 +171,8 @@ pub fn State.rename(edit self, from: Name, to: Name) {
     fails Rejection.missing
   } else if (old @surveys).has(to) {
     fails Rejection.exists
+  } else if (old @surveys).row(from)?.is_complete() == false {
+    fails Rejection.incomplete
   } else {
     succeeds
   }
@@ -189,6 +191,7 @@ pub fn State.rename(edit self, from: Name, to: Name) {
 
   survey = @survey(from)
   if @surveys.has(to) { fail Rejection.exists }
+  if not survey.is_complete() { fail Rejection.incomplete }
   keys = @patches.keys_in(:under(from))
   for done, key in keys {
     invariant identical(@surveys, old @surveys)

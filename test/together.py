@@ -6,7 +6,7 @@ from beams import ENDS, STRAIGHT, is_shallow
 from largest import PORT, SIDE, STAFF_TOKEN, as_text
 
 IS_TIMED = "--timed" in sys.argv
-DEPTHS = range(50, 62 if IS_TIMED else 53)
+DEPTHS = range(50, 62 if IS_TIMED else 51)
 
 
 def lock_grid():
@@ -26,7 +26,7 @@ def send_before_widests(staff, name, exchanges):
         print(f"{command}: {times[-1] - times[-2]:.1f} s")
         assert times[-1] - times[-2] < seconds or not IS_TIMED
 
-    # On any machine, the WIDESTs take longer than this.
+    # On any machine, a WIDEST takes longer than this.
     assert times[-1] - times[len(exchanges)] > 0.05, "the first replies waited for the last"
 
 

@@ -1348,6 +1348,29 @@ test "a question about a survey that's being renamed isn't saved in the one that
   })
 }
 
+// On a slow disk, the old launch finds the question settled, and gets to forget it only after the
+// same grid has taken the name and the question has been asked again.
+test "a question that's settled in one survey isn't forgotten in the next to have its name" {
+  with_server(() => {
+    ask = "ASK bar 350 0,0 1,1"
+    need = play_round("old", slope(), play_round("old", slope(), begin("old", slope())))
+    expect send("new", "LAUNCH {launch_token}") == "OK"
+    for name in ["ann", "bo", "cy"] { sign_in_staff(name) }
+
+    set_disk_fault(:slow(1s))
+    _ = write_bytes("ann", "{ask}\n", 100ms)
+    _ = write_bytes("old", "{slope().reply(need) else ""}\n", 100ms)
+    _ = write_bytes("bo", "{each("RENAME bar dec", "DROP bar")}\n", 100ms)
+    _ = write_bytes("new", "{slope().header("bar")}\n", 100ms)
+    _ = write_bytes("cy", "{ask}\n", 100ms)
+    wait(10s)
+    set_disk_fault(:ok)
+
+    expect [news("bo"), news("new"), news("cy")] == ["OK", "NEED overview", "UNDECIDED"]
+    expect play_round("new", slope(), "NEED overview") == "NEED quarters:0,0,64,64"
+  })
+}
+
 // ## Generated uploads
 
 // Grids are thin unless they're a block, so that they can have many large squares and few cells.

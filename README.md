@@ -123,7 +123,7 @@ The search itself isn't proved. Each route and barrier that it finds is checked 
 - That a question is answered as soon as the pieces allow, that an open route is a shortest one, and that watchers hear of changes.
 - Just which shoals a barrier lists, and in what order, and that `WIDEST`'s numbers are the greatest that `ASK` would allow.
 - The choice and order of requests, that older data opens, and that an upload comes to an end.
-- That an open question is kept until it's settled. REVIEWS.md has a case where two quick renames lose one.
+- That an open question is kept until it's settled.
 - That the checksum notices a wrong or misplaced depth.
 - The rest of parsing and printing, and what a stranger is told.
 - That a rename is saved whole or not at all through a crash or a failing disk, that its reply agrees with what was saved, and that it works with 32 surveys and at the largest size.

@@ -31,6 +31,7 @@ pub type Piece =
 pub data Survey {
   grid: Grid,
   checksum: u64,
+  serial: Size = 0,  // tells apart uploads of one grid that have had the same name
   filled_cells: Size = 0,
   pieces: Size = 0,                // how many were accepted, the first being the overview
   disputes: Size = 0,              // how many squares have ever been disputed
@@ -54,6 +55,7 @@ pub PatchIndexes is store.Indexes<PatchKey, Patch> {
 pub type State {
   pub readonly surveys: store.Table<Name, Survey> = store.Table(max_rows: max_surveys),
   pub readonly patches: store.Table<PatchKey, Patch, store.InMemory, PatchIndexes> = store.Table(),
+  last_serial: Size = 0,
 }
 
 pub State is store.Tables
@@ -278,7 +280,8 @@ pub fn State.remember(edit self, header: Header, question: Question) {
   @surveys.put(header.name, Survey { ..survey, questions: survey.questions + [question] })
 }
 
-// Forgets a settled question, unless a dispute since `seen` may have reopened it.
+// Forgets a question that's settled in `seen`, unless a dispute may since have reopened it, or
+// another survey has taken the name.
 pub fn State.forget(edit self, header: Header, question: Question, seen: Survey) {
   claim if (old self).is_valid() { @is_valid() and @only_refines(old self) }
   claim identical(@patches, old @patches)
@@ -287,7 +290,7 @@ pub fn State.forget(edit self, header: Header, question: Question, seen: Survey)
   }
 
   survey = @survey_of(header)
-  if survey.disputes != seen.disputes { return }
+  if survey.serial != seen.serial or survey.disputes != seen.disputes { return }
   @surveys.put(header.name, Survey {
     ..survey,
     questions: survey.questions.filter(other => other != question),
@@ -314,7 +317,12 @@ pub fn State.announce(edit self, header: Header) {
   }
 
   if @surveys.size() >= max_surveys { fail Rejection.full }
-  @surveys.insert(header.name, Survey { grid: header.grid, checksum: header.checksum })
+  @last_serial += 1
+  @surveys.insert(header.name, Survey {
+    grid: header.grid,
+    checksum: header.checksum,
+    serial: @last_serial,
+  })
 }
 
 // Returns the piece's square if it's refused. That isn't a failure, since the dispute is saved.

@@ -1047,6 +1047,88 @@ test "a launch that missed its DONE before a rename starts a new survey under th
   })
 }
 
+// ## Summaries that disagree
+
+// Two connections announce one grid, and both are asked for its overview.
+fn announce_twice(header: Str) {
+  for connection in ["first", "second"] { expect announce(connection, header) == "NEED overview" }
+}
+
+test "a second overview that contradicts the first is refused, whichever is the true one" {
+  with_server(() => {
+    announce_twice("UPLOAD bar 3 1 4efc30ea2fb8fb82")
+    expect send("first", "90..101/4efc30ea2fb8fb82") == "NEED cells:0,0,3,1"
+    sign_in_staff("ann")
+    expect send("ann", "WATCH bar 50 0,0 2,0") == "OPEN 0,0 1,0 2,0"
+    expect send("second", "10..101/4efc30ea2fb8fb82") == "REFUSED 0,0,3,1\nERR disputed"
+    expect news("ann") == "UNDECIDED"
+
+    power_loss()
+    start([])
+    sign_in_staff("bo")
+    expect send("bo", "ASK bar 50 0,0 2,0") == "UNDECIDED"
+
+    expect send("bo", "DROP bar") == "OK"
+    for connection in ["first", "second"] { close(connection) }
+
+    announce_twice("UPLOAD bar 3 1 4efc30ea2fb8fb82")
+    expect send("first", "10..101/4efc30ea2fb8fb82") == "NEED cells:0,0,3,1"
+    expect send("second", "90..101/4efc30ea2fb8fb82") == "REFUSED 0,0,3,1\nERR disputed"
+    expect send("first", "90 10 101") == "DONE"
+    expect send("bo", "ASK bar 50 0,0 2,0") == "BARRIER 1,0"
+  })
+}
+
+test "two overviews that are the same get no REFUSED" {
+  with_server(() => {
+    announce_twice("UPLOAD bar 3 1 4efc30ea2fb8fb82")
+    for connection in ["first", "second"] {
+      expect send(connection, "10..101/4efc30ea2fb8fb82") == "NEED cells:0,0,3,1"
+    }
+  })
+}
+
+test "a second overview shows up each of two summaries that were swapped" {
+  with_server(() => {
+    seabed = Seabed.filled_by(128, 64, (x, y) => i32((if x < 64 { 100 } else { 10 }) + (x + y) % 2))
+    overview = seabed.piece("overview") else ""
+    announce_twice(seabed.header("swap"))
+    _ = send("first", overview.words().list().reversed().join(" "))
+    sign_in_staff("ann")
+    expect send("ann", "ASK swap 50 70,5 75,5") == "OPEN 70,5 71,5 72,5 73,5 74,5 75,5"
+
+    expect send("second", overview) == "REFUSED 0,0,64,64\nREFUSED 64,0,64,64\nERR disputed"
+    expect send("ann", "ASK swap 50 70,5 75,5") == "UNDECIDED"
+    expect send("ann", "RENAME swap other") == "ERR incomplete"
+  })
+}
+
+// Each half of this one large square has a shoal, so a half can hide its own and still add up.
+fn two_shoals() -> Seabed {
+  Seabed.filled_by(64, 2, (x, _) => if x % 32 == 5 { 10 } else { i32(90 + x % 2) })
+}
+
+test "a late piece that adds up to its square is still refused if it contradicts a quarter" {
+  with_server(() => {
+    need = begin("launch", two_shoals())
+    expect need == "NEED cells:0,0,64,2"
+    sign_in_staff("ann")
+    ask = "ASK bar 50 4,0 6,0"
+    expect send("ann", ask) == "UNDECIDED"
+    split = "NEED quarters:0,0,64,2"
+    for connection in ["first", "second"] {
+      expect announce(connection, two_shoals().header("bar")) == split
+    }
+
+    _ = send("first", "90{(two_shoals().reply(split) else "").trim_prefix("10")}")
+    expect send("ann", ask) == "OPEN 4,0 5,0 6,0"
+
+    (late, request) = each(("launch", need), ("second", split))
+    expect play_round(late, two_shoals(), request).lines().first() == "REFUSED 0,0,64,2"
+    expect send("ann", ask) == "UNDECIDED"
+  })
+}
+
 // ## Lines that are sent together
 
 // Returns what comes back before a slow disk has saved anything.

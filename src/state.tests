@@ -165,3 +165,94 @@ test "a piece is checked against its summary, whatever has happened to its squar
     })
   }
 }
+
+// ## Pieces in any order
+
+type Kind = overview | quarters | cells
+
+// A piece for the square that's this many splits down from the whole block.
+data Move { kind: Kind, splits: Level, is_false: Bool }
+
+// Returns a summary with the right checksum, but any gaps and any two different extremes.
+fn misstated(edit rng: random.Rng, summary: Summary) -> Summary {
+  shallowest = 1 + rng.below(2)
+  span = summaries.Span { shallowest: i32(shallowest), deepest: i32(shallowest + 1 + rng.below(2)) }
+  Summary { ..summary, span, has_gaps: rng.below(2) == 0 }
+}
+
+// Returns the summary of a square, and of every square that it could be split into.
+fn all_summaries(seabed: [Sounding], part: Square) -> List<(Square, Summary)> {
+  own = (part, summaries.of_cells(part, cells_in(seabed, part)))
+  if part.area() == 1 { return [own] }
+  part.quarters().flat_map(quarter => all_summaries(seabed, quarter)) + [own]
+}
+
+// Returns a piece, and all that it says of any square.
+fn Move.piece(
+  self,
+  edit rng: random.Rng,
+  seabed: [Sounding],
+  part: Square,
+) -> (Piece, List<(Square, Summary)>) {
+  if @kind is :cells {
+    sent = if @is_false { spoiled(edit rng, seabed, part) } else { copy seabed }
+    return (:cells(part, cells_in(sent, part)), all_summaries(sent, part))
+  }
+
+  squares: List<Square> = if @kind is :overview { [part] } else { part.quarters() }
+  var parts = squares.map(it => summaries.of_cells(it, cells_in(seabed, it)))
+  at = rng.below(parts.size)
+  if @is_false and squares[at].area() >= 3 { parts[at] = misstated(edit rng, parts[at]) }
+
+  said = List.filled_by(parts.size, i => (squares[i], parts[i]))
+  piece: Piece = if @kind is :overview { :overview(parts) } else { :quarters(part, parts) }
+  (piece, said + [(part, summaries.of_parts(parts))])
+}
+
+fn is_within(part: Square, whole: Square) -> Bool {
+  whole.has(Cell { x: part.x, y: part.y }) and part.area() <= whole.area()
+}
+
+fn goes_beyond(part: Summary, whole: Summary) -> Bool {
+  if part.has_gaps and not whole.has_gaps { return true }
+  inner = part.span else return false
+  outer = whole.span else return true
+  inner.shallowest < outer.shallowest or inner.deepest > outer.deepest
+}
+
+// A piece may be for a square that isn't summarized yet, if the survey was dropped meanwhile.
+test "any piece is refused just when it contradicts some summary that was stored before it" (
+  levels: [Level; 28],
+  moves: [Move; 16],
+  seed: u64,
+) {
+  seabed = levels.map(level => if level == 0 { Sounding.unsurveyed } else { :depth(i32(level)) })
+  checksum = summaries.of_cells(block, seabed).checksum
+  header = Header { name: "bar", grid: Grid { width: 7, height: 4 }, checksum }
+  var state = State.new(), rng = random.new(seed), stored = Map<Square, Summary>()
+  state.announce(header)
+
+  for move in moves {
+    var part = block
+    for _ in 0..if move.kind is :overview { 0 } else { move.splits } {
+      part = rng.choice(part.quarters()) else panic("a square has a quarter")
+    }
+
+    (piece, said) = move.piece(edit rng, seabed, part)
+    is_contradiction = said.any(((place, summary)) => stored.any((whole, earlier) => {
+      if place == whole { return summary != earlier }
+      is_within(place, whole) and goes_beyond(summary, earlier)
+    }))
+
+    before = state.snapshot("bar").1
+    expect (state.receive(header, piece) is not none) == is_contradiction
+    for patch in state.snapshot("bar").1 { stored[patch.square] = patch.summary }
+
+    if is_contradiction {
+      expect state.snapshot("bar").1 == before.map(patch => {
+        is_touched = is_within(patch.square, part) or is_within(part, patch.square)
+        if is_touched and not patch.is_filled() { patch.disputed() } else { patch }
+      })
+    }
+  }
+}

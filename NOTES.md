@@ -41,7 +41,7 @@ None.
 - Only a dispute, anywhere under the ship, a drop or a rename withdraws an answer, and only a watcher is told. Someone who used `ASK` has to ask again.
 - Open questions steer the upload one at a time, oldest first, to the undecided squares under the ship's whole width. They outlast their asker's connection and a restart, and keep their beam. One that was saved before there were beams has beam 1. One that only a refused square could settle waits for another connection.
 - A square that's flat, or wholly unsurveyed, is filled in from its summary and never requested.
-- Two connections may upload the same grid at once. A piece for a square that the other has already split or filled isn't kept, but still gets `REFUSED` if it contradicts that square's summary. That disputes each part of the square whose cells haven't arrived. A second overview is only checked against the grid's checksum.
+- Two connections may upload the same grid at once. A piece for a square that the other has already split or filled isn't kept, but still gets `REFUSED` if it contradicts that square's summary. That disputes each part of the square whose cells haven't arrived.
 - A name belongs to one grid, known by its size and checksum, until staff drop or rename it. Any launch may resume any survey. If a dropped grid is announced again, a connection that was still sending it starts again at the overview.
 - A survey is finished, and can be renamed, as soon as its last cells are saved. A launch or a watcher that hasn't been told by then gets `ERR missing`, unless the same grid has taken the old name.
 - There's room for 32 surveys, and 64 undecided questions about each. Questions that differ only in beam each take a place. Past that, a new survey or a new undecided question gets `ERR full`. A watcher whose answer is withdrawn gets `UNDECIDED` first, even if the question then can't be saved. Any `ERR` ends a watch.

@@ -76,6 +76,8 @@ A checksum is 16 hex digits. It's the sum, modulo 2^64, of a number for each sur
 
 A piece whose extremes, gaps or checksum differ from its summary's gets `REFUSED square`. The upload goes on without it, and ends with `ERR disputed` in place of `DONE`. The next connection is asked for that square's cells. If it was the summary that was wrong, staff have to drop the survey. Each `NEED` or `DONE` confirms that the earlier pieces are saved, unless they were refused or were no longer needed.
 
+If two connections both send an overview, the later one has to pass the same checks, and agree with the first. Each large square whose extremes, gaps or checksum differ gets `REFUSED square`, row by row, even if it has since been split or filled. The first summary is still the one to match.
+
 ## What's proved
 
 A launch is *honest* if its header and pieces all describe one seabed, as the protocol says (src/original.stet). That the `launch` program here is honest, and reads its file correctly, is only tested.

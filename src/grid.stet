@@ -73,7 +73,7 @@ pub spec fn Square.contains(self, part: Square) -> Bool {
     and part.y + part.height <= @y + @height
 }
 
-pub spec fn Square.overlaps(self, other: Square) -> Bool {
+pub fn Square.overlaps(self, other: Square) -> Bool {
   @x < other.x + other.width
     and other.x < @x + @width
     and @y < other.y + other.height

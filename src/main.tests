@@ -1463,7 +1463,17 @@ table Shape | max_width: Int | max_height: Int {
   block     | 140            | 140
 }
 
-type Step = ask | ask_wide | honest_round | false_piece | cut_link | power_cut | start_over | rename
+type Step =
+  | ask
+  | ask_wide
+  | honest_round
+  | false_piece
+  | late_overview
+  | cut_link
+  | power_cut
+  | start_over
+  | rename
+
 type Steps = List<Step> where it.size <= 14
 
 // The seabed has ten levels, at any depths. Its open water has the deeper five, and it's crossed by
@@ -1491,6 +1501,7 @@ data Upload {
   said: Text = "",  // the server's latest line to the launch
   connections: Int = 0,
   restarts: Int = 0,
+  spares: List<Text> = [],  // other connections, which have been asked for the overview
 }
 
 fn Upload.launch(self) -> Text { "launch-{@connections}" }
@@ -1506,6 +1517,12 @@ fn Upload.reconnect(edit self) {
   @connections += 1
   @model.reconnect()
   @hear(announce(@launch(), @model.seabed.header(@model.name)))
+  if @said != "NEED overview" { return }
+  for i in 0..2 {
+    spare = "spare-{@connections}-{i}"
+    expect announce(spare, @model.seabed.header(@model.name)) == "NEED overview"
+    @spares.push(spare)
+  }
 }
 
 fn Upload.requests(self) -> List<Text> {
@@ -1559,6 +1576,33 @@ fn Upload.send_false_round(edit self) {
   (refusal, rest) = reply.trim_end().cut('\n')
   expect refusal.strip_prefix("REFUSED ") == chosen.cut(':').1
   @hear(rest else "")
+}
+
+// A spare connection sends the overview again, with false extremes for some squares.
+fn Upload.send_late_overview(edit self) {
+  if @said == "NEED overview" { @send_round() }
+  spare = @spares.pop() else return
+  var summaries = (@model.seabed.piece("overview") else "").words().map(word => copy word)
+  for i, area in @model.large_squares() {
+    if area.width * area.height >= 3 and @rng.below(3) == 0 {
+      summaries[i] = "{["0..1", "0..1?"][@rng.below(2)]}/{summaries[i].cut('/').1 else ""}"
+    }
+  }
+
+  refusals = @model.compare_overview(summaries)
+  heard = write_bytes_until(
+    spare,
+    "{summaries.join(" ")}\n",
+    10s,
+    so_far => so_far.bytes().count(byte => byte == '\n') > refusals.size,
+  )
+  lines = heard.bytes().utf8_lossy().lines().map(line => copy line)
+  expect lines[..lines.size - 1] == refusals and not lines[lines.size - 1].starts_with("REFUSED")
+  close(spare)
+
+  // A question that the disputes have reopened only steers once it's asked again.
+  @expect_answers()
+  @reconnect()
 }
 
 // The link drops partway through a round, and partway through a piece.
@@ -1615,12 +1659,14 @@ fn Upload.take_step(edit self, step: Step) {
       power_loss()
       start([])
       @restarts += 1
+      @spares.clear()
       sign_in_staff(@staff())
       @reconnect()
     }
     _ if @requests().is_empty() => @reconnect()
     :honest_round => @send_round()
     :false_piece => @send_false_round()
+    :late_overview => @send_late_overview()
     :cut_link => @cut_link()
     :start_over => @start_over()
   }

@@ -215,16 +215,18 @@ pub fn Model.accept(edit self, request: Str) {
   }
 }
 
-fn Model.summarize(edit self, whole: Area, width: Int, height: Int) {
-  for (x, y) in whole.points() {
-    if (x - whole.x) % width != 0 or (y - whole.y) % height != 0 { continue }
-    area = Area {
-      x,
-      y,
-      width: min(width, whole.x + whole.width - x),
-      height: min(height, whole.y + whole.height - y),
-    }
+fn Area.cut_into(self, width: Int, height: Int) -> List<Area> {
+  corners = @points().filter(((x, y)) => (x - @x) % width == 0 and (y - @y) % height == 0)
+  corners.map(((x, y)) => Area {
+    x,
+    y,
+    width: min(width, @x + @width - x),
+    height: min(height, @y + @height - y),
+  })
+}
 
+fn Model.summarize(edit self, whole: Area, width: Int, height: Int) {
+  for area in whole.cut_into(width, height) {
     depths = @depths_in(area)
     is_flat = depths.all(depth => depth == depths[0])
     @known.push(Known { area, status: if is_flat { :filled } else { :summarized } })
@@ -236,6 +238,24 @@ pub fn Model.refuse(edit self, request: Str) {
   @known.retain(known => known.area != area)
   @known.push(Known { area, status: :disputed })
   @refused.push(area)
+}
+
+pub fn Model.large_squares(self) -> List<Area> { @area_of("overview").cut_into(64, 64) }
+
+// Takes a second overview's summaries, and returns the lines that refuse them. The first was true.
+pub fn Model.compare_overview(edit self, summaries: [Text]) -> List<Text> {
+  first = (@seabed.piece("overview") else "").words().map(word => copy word)
+  var lines = List<Text>()
+  for i, area in @large_squares() {
+    if summaries[i] == first[i] { continue }
+    lines.push("REFUSED {area.x},{area.y},{area.width},{area.height}")
+    for edit known in @known {
+      is_part = (known.area.x / 64, known.area.y / 64) == (area.x / 64, area.y / 64)
+      if is_part and known.status is :summarized { known.status = :disputed }
+    }
+  }
+
+  lines
 }
 
 // Returns the mark of each of a square's cells.

@@ -83,7 +83,7 @@ fn deliver(edit state: State, header: Header, seabed: Seabed, requests: [Request
   reply = seabed.reply(protocol.need_line(requests)) else panic("the launch can't answer")
   for i, line in reply.lines() {
     piece = protocol.parse_piece(header.grid, requests[i], line) else panic("can't parse {line}")
-    expect state.receive(header, piece) is none
+    expect state.receive(header, piece).is_empty()
   }
 }
 

@@ -325,11 +325,11 @@ pub fn State.announce(edit self, header: Header) {
   })
 }
 
-// Returns the piece's square if it's refused. That isn't a failure, since the dispute is saved.
+// Returns the squares that are refused. That isn't a failure, since the disputes are saved.
 //
 // A launch that reconnects may briefly have two connections, which both get the same requests. So
 // a piece that's no longer needed is only checked.
-pub fn State.receive(edit self, header: Header, piece: Piece) -> Square? {
+pub fn State.receive(edit self, header: Header, piece: Piece) -> List<Square> {
   claim if (old self).is_valid() { @is_valid() and @only_refines(old self) }
   claim if fails { identical(self, old self) }
 
@@ -345,11 +345,22 @@ pub fn State.receive(edit self, header: Header, piece: Piece) -> Square? {
       and patches.are_plausible(header.grid.large_squares(), parts)
   }
 
-  // A piece is refused exactly when it contradicts its square's summary.
-  claim if succeeds { result == (old self).contradicted_by(header.name, piece) }
+  // Quarters or cells are refused exactly when they contradict their square's summary.
+  claim if succeeds and piece is :quarters(square, _) | :cells(square, _) {
+    result == if (old self).is_contradicted_by(header.name, piece) { [square] } else { [] }
+  }
+
+  // A later overview is refused in just those squares where it differs from the first.
+  claim if succeeds and piece is :overview(parts) and (old @surveys).row(header.name)?.pieces != 0 {
+    every i, square in header.grid.large_squares() {
+      if (old self).patch_or_joined(header.name, square) is some(patch) {
+        result.has(square) == (patch.summary != parts[i])
+      }
+    }
+  }
 
   // None of a refused piece is kept, and its summary is no longer relied on.
-  claim if succeeds and result is some(square) { @has_only_disputed(old self, header.name, square) }
+  claim if succeeds and not result.is_empty() { @has_only_disputed(old self, header.name, result) }
 
   // Only cells that match its summary clear a dispute.
   claim every key: PatchKey {
@@ -366,7 +377,7 @@ pub fn State.receive(edit self, header: Header, piece: Piece) -> Square? {
 
   // Cells that aren't refused are kept as they were sent, in their own square.
   claim if succeeds
-      and result is none
+      and result.is_empty()
       and piece is :cells(square, cells)
       and (old self).patch(header.name, square)?.is_filled() == false {
     @patch(header.name, square)?.detail is some(:filled(kept)) and kept.value == cells
@@ -378,7 +389,7 @@ pub fn State.receive(edit self, header: Header, piece: Piece) -> Square? {
   }
 
   claim if succeeds
-      and result is none
+      and result.is_empty()
       and piece is :quarters(square, parts)
       and (old self).patch(header.name, square)?.detail is some(:summarized) {
     @holds_summaries(header.name, square.quarters(), parts)
@@ -388,7 +399,9 @@ pub fn State.receive(edit self, header: Header, piece: Piece) -> Square? {
   claim every seabed: Seabed, name: Name {
     if succeeds
         and (old self).is_true_of(seabed, name)
-        and (name != header.name or result is not none or piece.is_true_of(seabed, header.grid)) {
+        and (name != header.name
+          or not result.is_empty()
+          or piece.is_true_of(seabed, header.grid)) {
       @is_true_of(seabed, name)
     }
   }
@@ -399,7 +412,7 @@ pub fn State.receive(edit self, header: Header, piece: Piece) -> Square? {
         and (old self).is_true_of(seabed, header.name)
         and header.is_true_of(seabed)
         and piece.is_true_of(seabed, header.grid) {
-      succeeds and result is none
+      succeeds and result.is_empty()
     }
   } by {
     true_piece_passes(seabed, old self, header, piece)
@@ -412,11 +425,15 @@ pub fn State.receive(edit self, header: Header, piece: Piece) -> Square? {
         fail Rejection.contradiction
       }
 
-      if survey.pieces == 0 { @accept(header.name, proof_only(survey.grid.whole()), large) }
+      if survey.pieces > 0 {
+        return @refuse(header.name, @contradicted(header.name, survey.grid.large_squares(), parts))
+      }
+
+      @accept(header.name, proof_only(survey.grid.whole()), large)
     }
     :quarters(square, parts) => {
-      patch = try @patch_or_joined(header.name, square)
-      quarters = patch.split(parts) catch _ { return @refuse(header.name, square) }
+      patch = @patch_or_joined(header.name, square) else return []
+      quarters = patch.split(parts) catch _ { return @refuse(header.name, [square]) }
 
       // Only its cells can clear a disputed square, since its quarters could repeat the mistake.
       if @patch(header.name, square)?.detail is some(:summarized) {
@@ -424,32 +441,43 @@ pub fn State.receive(edit self, header: Header, piece: Piece) -> Square? {
       }
     }
     :cells(square, cells) => {
-      patch = try @patch_or_joined(header.name, square)
-      filled = patch.filled_with(cells) catch _ { return @refuse(header.name, square) }
+      patch = @patch_or_joined(header.name, square) else return []
+      filled = patch.filled_with(cells) catch _ { return @refuse(header.name, [square]) }
       if @patch(header.name, square)?.is_filled() == false {
         @accept(header.name, proof_only(square), [filled])
       }
     }
   }
 
-  none
+  []
 }
 
-spec fn State.contradicted_by(self, name: Name, piece: Piece) -> Square? {
+// Returns the squares whose new summaries contradict earlier ones.
+fn State.contradicted(self, name: Name, squares: [Square], parts: [Summary]) -> List<Square> {
+  var found = List<Square>()
+  for i, square in squares {
+    if @patch_or_joined(name, square) is some(patch) and patch.summary != parts[i] {
+      found.push(square)
+    }
+  }
+
+  found
+}
+
+spec fn State.is_contradicted_by(self, name: Name, piece: Piece) -> Bool {
   match piece {
-    :quarters(square, parts) if @patch_or_joined(name, square)?.matches_quarters(parts) == false =>
-      square
-    :cells(square, cells) if @patch_or_joined(name, square)?.matches_cells(cells) == false => square
-    else => none
+    :overview(_) => false
+    :quarters(square, parts) => @patch_or_joined(name, square)?.matches_quarters(parts) == false
+    :cells(square, cells) => @patch_or_joined(name, square)?.matches_cells(cells) == false
   }
 }
 
-spec fn State.has_only_disputed(self, before: State, name: Name, square: Square) -> Bool {
+spec fn State.has_only_disputed(self, before: State, name: Name, squares: [Square]) -> Bool {
   every key: PatchKey {
     @patches.row(key) == match before.patches.row(key) {
       some(patch)
         if key.0 == name
-          and square.has(Cell { x: key.2, y: key.1 })
+          and squares.any(square => square.overlaps(patch.square))
           and patch.detail is :summarized => some(patch.disputed())
       unchanged => unchanged
     }
@@ -462,8 +490,6 @@ spec fn State.holds_summaries(self, name: Name, squares: [Square], parts: [Summa
 }
 
 fn key_of(name: Name, square: Square) -> PatchKey { (name, square.y, square.x) }
-
-fn corner_of(key: PatchKey) -> Cell { Cell { x: key.2, y: key.1 } }
 
 // Returns none if the square has been split.
 fn State.patch(self, name: Name, square: Square) -> Patch? {
@@ -528,11 +554,12 @@ fn State.accept(edit self, name: Name, place: ProofOnly<Square>, finer: [Patch])
   @surveys.put(name, survey)
 }
 
-// Disputes the square's summary, or if it has been split, the summaries that add up to it.
-fn State.refuse(edit self, name: Name, square: Square) -> Square {
-  claim result == square and @has_only_disputed(old self, name, square)
+// Disputes each square's summary, or if it has been split, the summaries that add up to it.
+fn State.refuse(edit self, name: Name, squares: [Square]) -> List<Square> {
+  claim result == squares and @has_only_disputed(old self, name, squares)
   claim if (old self).is_valid() { @is_valid() and @only_refines(old self) }
 
+  if squares.is_empty() { return [] }
   var survey = @surveys.get(name) else panic("the caller found the survey")
   keys = @patches.keys_in(:under(name))
   for done, key in keys {
@@ -541,20 +568,20 @@ fn State.refuse(edit self, name: Name, square: Square) -> Square {
       @patches.row(other) == match (old @patches).row(other) {
         some(patch)
           if keys[..done].has(other)
-            and square.has(corner_of(other))
+            and squares.any(square => square.overlaps(patch.square))
             and patch.detail is :summarized => some(patch.disputed())
         unchanged => unchanged
       }
     }
 
-    if square.has(corner_of(key))
-        and @patches.get(key) is some(patch)
-        and patch.detail is :summarized {
+    if @patches.get(key) is some(patch)
+        and patch.detail is :summarized
+        and squares.any(square => square.overlaps(patch.square)) {
       @patches.put(key, patch.disputed())
       survey.disputes += 1
     }
   }
 
   @surveys.put(name, survey)
-  square
+  squares
 }

@@ -10,25 +10,25 @@ fn after_overview() -> (State, Header) {
   header = Header { name: "bar", grid: Grid { width: 2, height: 1 }, checksum: whole.checksum }
   var state = State.new()
   state.announce(header)
-  expect state.receive(header, :overview([whole])) is none
+  expect state.receive(header, :overview([whole])).is_empty()
   (state, header)
 }
 
 test "a contradiction of cells that have arrived is refused, and leaves them in use" {
   (fresh, header) = after_overview()
   var state = fresh
-  expect state.receive(header, :cells(square, cells)) is none
+  expect state.receive(header, :cells(square, cells)).is_empty()
   before = state.snapshot("bar")
-  expect state.receive(header, :cells(square, wrong_cells)) == square
+  expect state.receive(header, :cells(square, wrong_cells)) == [square]
   expect state.snapshot("bar") == before
 }
 
 test "quarters that agree with a disputed summary don't clear it" {
   (fresh, header) = after_overview()
   var state = fresh
-  expect state.receive(header, :cells(square, wrong_cells)) == square
+  expect state.receive(header, :cells(square, wrong_cells)) == [square]
   halves = List.filled_by(2, i => summaries.of_cells(square.quarters()[i], cells[i..i + 1]))
-  expect state.receive(header, :quarters(square, halves)) is none
+  expect state.receive(header, :quarters(square, halves)).is_empty()
   expect state.snapshot("bar").1.map(patch => patch.detail) == [:disputed]
 }
 
@@ -45,7 +45,7 @@ test "dropping a survey leaves alone one whose name starts the same way" {
 fn is_allowed(sent: List<Sounding>, make_edit: fn(edit State, Patch) fails Rejection) -> Bool {
   (fresh, header) = after_overview()
   var before = fresh
-  expect (before.receive(header, :cells(square, sent)) is none) == (sent == cells)
+  expect before.receive(header, :cells(square, sent)).is_empty() == (sent == cells)
 
   var after = copy before, tx = saved_state.fake_tx("", Moment.epoch())
   make_edit(edit after, before.snapshot("bar").1[0])
@@ -144,7 +144,7 @@ test "a piece is checked against its summary, whatever has happened to its squar
   header = Header { name: "bar", grid: Grid { width: 7, height: 4 }, checksum: overview.checksum }
   var state = State.new(), rng = random.new(seed), summarized = Set<Square>()
   state.announce(header)
-  expect state.receive(header, :overview([overview])) is none
+  expect state.receive(header, :overview([overview])).is_empty()
 
   for step in steps {
     chosen = rng.choice(state.snapshot("bar").1)?.square else panic("there's always a patch")
@@ -155,8 +155,9 @@ test "a piece is checked against its summary, whatever has happened to its squar
 
   for late in summarized {
     var honest = copy state, faulty = copy state
-    expect honest.receive(header, piece_of(seabed, late, is_cells)) is none
-    expect faulty.receive(header, piece_of(spoiled(edit rng, seabed, late), late, is_cells)) == late
+    expect honest.receive(header, piece_of(seabed, late, is_cells)).is_empty()
+    expect faulty.receive(header, piece_of(spoiled(edit rng, seabed, late), late, is_cells))
+      == [late]
 
     // No summary in that square is relied on any more, and nothing else has changed.
     expect faulty.snapshot("bar").1 == state.snapshot("bar").1.map(patch => {
@@ -245,7 +246,7 @@ test "any piece is refused just when it contradicts some summary that was stored
     }))
 
     before = state.snapshot("bar").1
-    expect (state.receive(header, piece) is not none) == is_contradiction
+    expect state.receive(header, piece) == if is_contradiction { [part] } else { [] }
     for patch in state.snapshot("bar").1 { stored[patch.square] = patch.summary }
 
     if is_contradiction {

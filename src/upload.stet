@@ -22,7 +22,7 @@ pub fn pull(edit connection: listener.Connection, header: Header) {
     connection.send("{protocol.need_line(requests)}\n")
     connection.flush()
     for request in requests {
-      if receive(edit connection, header, request) is some(square) {
+      for square in receive(edit connection, header, request) {
         planner.note_refusal(square)
         connection.send("REFUSED {protocol.square_word(square)}\n")
         connection.flush()
@@ -34,8 +34,8 @@ pub fn pull(edit connection: listener.Connection, header: Header) {
   connection.send("DONE\n")
 }
 
-// Reads a piece and saves it. Returns its square if it was refused.
-fn receive(edit connection: listener.Connection, header: Header, request: Request) -> Square? {
+// Reads a piece and saves it. Returns the squares that were refused.
+fn receive(edit connection: listener.Connection, header: Header, request: Request) -> List<Square> {
   connection.mark_idle()  // The launch can resume, so a shutdown needn't wait for the round.
   line = connection.read_line(max_piece_size).utf8_lossy()
   piece = protocol.parse_piece(header.grid, request, line) else fail Rejection.bad

@@ -37,7 +37,7 @@ fn pieces_of(square: Square) -> List<Piece> {
 
 fn save(header: Header, piece: Piece) {
   refused = database.change(rules.no_caller(), (state, _) => state.receive(header, piece))
-  if refused is not none { panic("a piece was refused") }
+  if not refused.is_empty() { panic("a piece was refused") }
 }
 
 fn write_survey(name: Name) {

@@ -115,7 +115,7 @@ proof fn moving_keeps_state_valid(before: State, after: State, from: Name, to: N
 proof fn true_piece_passes(seabed: Seabed, state: State, header: Header, piece: Piece) {
   require state.is_true_of(seabed, header.name), header.is_true_of(seabed)
   require piece.is_true_of(seabed, header.grid)
-  claim state.contradicted_by(header.name, piece) is none
+  claim not state.is_contradicted_by(header.name, piece)
   claim if piece is :overview(parts) {
     patches.of_overview(header.grid, header.checksum, parts) succeeds
   }

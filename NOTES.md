@@ -6,7 +6,7 @@ None.
 ## Rules that must always hold
 1. A route is called open only if it's unbroken, and every cell under the ship, all the way along it, is in the grid and proven to be deep enough. An unsurveyed cell never is.
 2. A barrier is reported only if its cells are proven too shallow or unsurveyed, and would stop that ship even if every other cell were deep.
-3. A piece that contradicts its summary is refused, and none of its depths are kept.
+3. Any piece that contradicts an earlier summary is refused, even an overview, and none of its depths are kept.
 4. Once an upload finishes, every depth is the launch's original whole number.
 5. A question is answered as soon as what has arrived settles it, and the pieces that could settle it are requested first.
 6. An upload that's cut off, by the link or by a crash, can always be finished, and loses nothing that the server had confirmed.
@@ -41,8 +41,8 @@ None.
 - Only a dispute, anywhere under the ship, a drop or a rename withdraws an answer, and only a watcher is told. Someone who used `ASK` has to ask again.
 - Open questions steer the upload one at a time, oldest first, to the undecided squares under the ship's whole width. They outlast their asker's connection and a restart, and keep their beam. One that was saved before there were beams has beam 1. One that only a refused square could settle waits for another connection.
 - A square that's flat, or wholly unsurveyed, is filled in from its summary and never requested.
-- Two connections may upload the same grid at once. A piece for a square that the other has already split or filled isn't kept, but still gets `REFUSED` if it contradicts that square's summary. That disputes each part of the square whose cells haven't arrived.
-- A name belongs to one grid, known by its size and checksum, until staff drop or rename it. Any launch may resume any survey. If a dropped grid is announced again, a connection that was still sending it starts again at the overview.
+- Two connections may upload the same grid at once. A piece for a square that the other has already split or filled isn't kept, but still gets `REFUSED` if it contradicts that square's summary, or that of any part of it. That disputes each part of the square whose cells haven't arrived. The upload goes on: it's asked for those parts' cells, and can still get `DONE`.
+- A name belongs to one grid, known by its size and checksum, until staff drop or rename it. Any launch may resume any survey. If a dropped grid is announced again, a connection that was still sending it starts again at the overview. The pieces that it was already asked for are checked against any new summaries, and one that doesn't fit the square around it disputes that square.
 - A survey is finished, and can be renamed, as soon as its last cells are saved. A launch or a watcher that hasn't been told by then gets `ERR missing`, unless the same grid has taken the old name.
 - There's room for 32 surveys, and 64 undecided questions about each. Questions that differ only in beam each take a place. Past that, a new survey or a new undecided question gets `ERR full`. A watcher whose answer is withdrawn gets `UNDECIDED` first, even if the question then can't be saved. Any `ERR` ends a watch.
 - Both of `WIDEST`'s numbers describe the same moment of the upload, and neither is over 255. It saves no question and steers nothing, so it never gets `ERR full`.

@@ -90,10 +90,12 @@ A launch is *honest* if its header and pieces all describe one seabed, as the pr
 The search itself isn't proved. Each route and barrier that it finds is checked on every call, and it's those checks that are proved. Nothing proves that a question is ever settled, since `UNDECIDED` breaks none of these rules.
 
 **Contradictions.**
-- A square's quarters or cells are refused exactly when they don't add up to its summary, or a flat quarter's checksum is wrong. If another connection has split the square meanwhile, finding its old summary is only tested.
+- A square's quarters or cells are refused if they don't add up to its summary, or a flat quarter's checksum is wrong. Until the square is split, they're refused for no other reason.
+- A later overview is refused in exactly those large squares where it differs from the earlier summary.
+- In both, if another connection has split the square meanwhile, finding its old summary is only tested. So is refusing a piece that contradicts a smaller or a larger square's summary.
 - An overview is only accepted if it adds up to the grid's checksum, and each flat square's checksum is right.
 - A piece is only accepted for the grid that its launch announced.
-- None of a refused piece is stored. Its square is marked as disputed, apart from any cells that had already arrived, and no other square changes.
+- None of a refused piece is stored. Each stored square that overlaps a refused one is marked as disputed, unless its cells have arrived, and no other square changes.
 - An accepted piece never makes a square shallower or deeper than its summary said, or adds a gap that it left out.
 - Until a survey is dropped, a depth that has arrived never changes, and only cells that match its summary clear a disputed square.
 
@@ -116,7 +118,7 @@ The search itself isn't proved. Each route and barrier that it finds is checked 
 
 ### Where the proofs stop
 
-- **A false piece may pass the checks.** The checksum catches accidents and not forgery, and doesn't cover a summary's extremes, its gaps or its place in a line. So a summary that hides a shoal, or two that are swapped, can give a wrong `OPEN`, `BARRIER` or `WIDEST`. A false summary is trusted until a finer piece of its own square is refused.
+- **A false piece may pass the checks.** The checksum catches accidents and not forgery, and doesn't cover a summary's extremes, its gaps or its place in a line. So a summary that hides a shoal, or two that are swapped, can give a wrong `OPEN`, `BARRIER` or `WIDEST`. A false summary is trusted until another piece about its own square is refused.
 - The proofs trust Stet's store, and assume that only this server has written the data folder. Nothing checks at startup that the saved squares cover their grids.
 - They're about one step at a time: checking a piece, making a change, finding an answer or exporting a row. Passing values between those steps and a connection is only tested.
 

@@ -66,7 +66,7 @@ pub fn Square.has(self, cell: Cell) -> Bool {
   @x <= cell.x < @x + @width and @y <= cell.y < @y + @height
 }
 
-pub spec fn Square.contains(self, part: Square) -> Bool {
+pub fn Square.contains(self, part: Square) -> Bool {
   @x <= part.x
     and part.x + part.width <= @x + @width
     and @y <= part.y

@@ -345,9 +345,14 @@ pub fn State.receive(edit self, header: Header, piece: Piece) -> List<Square> {
       and patches.are_plausible(header.grid.large_squares(), parts)
   }
 
-  // Quarters or cells are refused exactly when they contradict their square's summary.
+  // Quarters or cells are refused if they contradict their square's summary, and while that square
+  // is one patch, for no other reason.
   claim if succeeds and piece is :quarters(square, _) | :cells(square, _) {
-    result == if (old self).is_contradicted_by(header.name, piece) { [square] } else { [] }
+    if (old self).is_contradicted_by(header.name, piece) {
+      result == [square]
+    } else {
+      result.is_empty() or (result == [square] and (old self).patch(header.name, square) is none)
+    }
   }
 
   // A later overview is refused in just those squares where it differs from the first.
@@ -419,6 +424,12 @@ pub fn State.receive(edit self, header: Header, piece: Piece) -> List<Square> {
   }
 
   survey = @survey_of(header)
+  if piece is :quarters(square, _) | :cells(square, _)
+      and @patch(header.name, square) is none
+      and @contradicts_other_squares(header.name, piece) {
+    return @refuse(header.name, [square])
+  }
+
   match piece {
     :overview(parts) => {
       large = patches.of_overview(survey.grid, survey.checksum, parts) catch _ {
@@ -454,13 +465,86 @@ pub fn State.receive(edit self, header: Header, piece: Piece) -> List<Square> {
 
 // Returns the squares whose new summaries contradict earlier ones.
 fn State.contradicted(self, name: Name, squares: [Square], parts: [Summary]) -> List<Square> {
-  var found = List<Square>()
-  for i, square in squares {
-    if @patch_or_joined(name, square) is some(patch) and patch.summary != parts[i] {
-      found.push(square)
+  proved require parts.size == squares.size and are_apart(squares)
+  claim every i, square in squares {
+    if @patch_or_joined(name, square) is some(patch) {
+      result.has(square) == (patch.summary != parts[i])
     }
   }
 
+  claim every seabed: Seabed {
+    if @is_true_of(seabed, name) and original.are_summaries_of(seabed, squares, parts) {
+      result.is_empty()
+    }
+  }
+
+  var found = List<Square>()
+  for i, square in squares {
+    invariant every other in found { squares[..i].has(other) }
+    invariant every j in 0..i {
+      if @patch_or_joined(name, squares[j]) is some(patch) {
+        found.has(squares[j]) == (patch.summary != parts[j])
+      }
+    }
+
+    invariant every seabed: Seabed {
+      if @is_true_of(seabed, name) and original.are_summaries_of(seabed, squares, parts) {
+        found.is_empty()
+      }
+    }
+
+    if @contradicts(name, square, parts[i]) { found.push(square) }
+  }
+
+  found
+}
+
+// A square that was never summarized has to fit the summary of the one around it.
+fn State.contradicts(self, name: Name, square: Square, summary: Summary) -> Bool {
+  claim every seabed: Seabed {
+    if @is_true_of(seabed, name) and original.is_summary_of(seabed, square, summary) { not result }
+  } by {
+    true_summary_contradicts_nothing(seabed, self, name, square, summary)
+  }
+
+  claim if @patch_or_joined(name, square) is some(patch) { result == (patch.summary != summary) }
+
+  if @patch_or_joined(name, square) is some(patch) { return patch.summary != summary }
+  @patches_of(name).any(patch => {
+    patch.square.contains(square) and not patch.summary.has_room_for(summary)
+  })
+}
+
+// Checks quarters or cells against the summaries inside their square, or the one around it.
+fn State.contradicts_other_squares(self, name: Name, piece: Piece) -> Bool {
+  claim every seabed: Seabed, grid: Grid {
+    if @is_true_of(seabed, name) and piece.is_true_of(seabed, grid) { not result }
+  } by {
+    if piece is :cells(square, cells) {
+      true_cells_contradict_nothing(seabed, self, name, square, cells)
+    }
+  }
+
+  match piece {
+    :quarters(square, parts) if parts.size == square.quarters().size =>
+      not @contradicted(name, square.quarters(), parts).is_empty()
+    :cells(square, cells) if cells.size == square.area() => {
+      if @contradicts(name, square, summaries.of_cells(square, cells)) { return true }
+      @patches_of(name).any(patch => {
+        square.contains(patch.square)
+          and patch.summary != summaries.of_part(square, cells, patch.square)
+      })
+    }
+    else => false
+  }
+}
+
+fn State.patches_of(self, name: Name) -> List<Patch> {
+  claim @has_just(name, result)
+
+  rows = @patches.all().under(name).to_list()
+  found = rows.map(((_, patch)) => patch)
+  prove every i, patch in found { rows[i].0.0 == name and @patches.row(rows[i].0) == patch }
   found
 }
 
@@ -554,7 +638,7 @@ fn State.accept(edit self, name: Name, place: ProofOnly<Square>, finer: [Patch])
   @surveys.put(name, survey)
 }
 
-// Disputes each square's summary, or if it has been split, the summaries that add up to it.
+// Disputes every summary that overlaps one of the squares, unless its cells have arrived.
 fn State.refuse(edit self, name: Name, squares: [Square]) -> List<Square> {
   claim result == squares and @has_only_disputed(old self, name, squares)
   claim if (old self).is_valid() { @is_valid() and @only_refines(old self) }

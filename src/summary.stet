@@ -80,6 +80,35 @@ pub fn of_cells(square: Square, cells: [Sounding]) -> Summary {
   summary
 }
 
+// Summarizes a part of a square, from the whole square's cells.
+pub fn of_part(whole: Square, cells: [Sounding], part: Square) -> Summary {
+  require cells.size == whole.area(), whole.contains(part)
+  claim every seabed: original.Seabed {
+    if cells == original.soundings_in(seabed, whole) {
+      original.is_summary_of(seabed, part, result)
+    }
+  }
+
+  inside = List.filled_by(part.area(), i => {
+    cells[whole.index_of(Cell { x: part.x + i % part.width, y: part.y + i / part.width })]
+  })
+
+  prove every seabed: original.Seabed {
+    if cells == original.soundings_in(seabed, whole) {
+      original.is_summary_of(seabed, part, of_cells(part, inside))
+    }
+  } by {
+    prove every i, cell in part.cells() {
+      whole.has(cell) and inside[i] == cells[whole.index_of(cell)]
+    }
+
+    prove inside == original.soundings_in(seabed, part)
+    original.cells_add_up(seabed, part, inside)
+  }
+
+  of_cells(part, inside)
+}
+
 // Summarizes a square from the summaries of its parts.
 pub fn of_parts(parts: [Summary]) -> Summary {
   claim every part in parts { result.includes(part) }
@@ -104,6 +133,18 @@ pub spec fn Summary.includes(self, part: Summary) -> Bool {
   every sounding: Sounding {
     if part.allows(sounding) { @allows(sounding) }
   }
+}
+
+pub fn Summary.has_room_for(self, part: Summary) -> Bool {
+  claim result == @includes(part) by {
+    prove if @includes(part) and part.has_gaps { @allows(:unsurveyed) }
+    prove if @includes(part) and part.span is some(span) {
+      @allows(:depth(span.shallowest)) and @allows(:depth(span.deepest))
+    }
+  }
+
+  both = merge(self, part)
+  both.span == @span and both.has_gaps == @has_gaps
 }
 
 fn of_cell(cell: Cell, sounding: Sounding) -> Summary {

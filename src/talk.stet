@@ -31,7 +31,7 @@ pub fn handle_connection(edit connection: listener.Connection, credentials: Cred
 }
 
 // While more of the client's input is waiting, `send` holds its bytes back until a flush.
-spec fn has_flushed_every_reply() -> Bool {
+pub spec fn has_flushed_every_reply() -> Bool {
   after listener.Connection.send(_, _) returned _ { listener.Connection.flush returned _ }
 }
 

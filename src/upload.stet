@@ -7,6 +7,7 @@ import ./planner { Planner }
 import ./protocol
 import ./rejection { Rejection }
 import ./state { database, Header, Request }
+import ./talk { has_flushed_every_reply }
 
 // A large square's cells take up to 48 KB, and an overview up to 42 KB.
 const max_piece_size = 64 << 10
@@ -16,13 +17,19 @@ pub fn pull(edit connection: listener.Connection, header: Header) {
 
   var planner = Planner(header)
   loop {
+    invariant has_flushed_every_reply()
+
     requests = planner.next_round()
     if requests.is_empty() { break }
 
     connection.send("{protocol.need_line(requests)}\n")
     connection.flush()
     for request in requests {
+      invariant has_flushed_every_reply()
+
       for square in receive(edit connection, header, request) {
+        invariant has_flushed_every_reply()
+
         planner.note_refusal(square)
         connection.send("REFUSED {protocol.square_word(square)}\n")
         connection.flush()

@@ -131,3 +131,48 @@ proof fn true_piece_passes(seabed: Seabed, state: State, header: Header, piece: 
     }
   }
 }
+
+proof fn true_summary_contradicts_nothing(
+  seabed: Seabed,
+  state: State,
+  name: Name,
+  square: Square,
+  summary: Summary,
+) {
+  require state.is_true_of(seabed, name), original.is_summary_of(seabed, square, summary)
+  claim if state.patch_or_joined(name, square) is some(patch) { patch.summary == summary }
+  claim every patch in state.patches_of(name) {
+    if patch.square.contains(square) { patch.summary.includes(summary) }
+  } by {
+    original.whole_includes_part(seabed, patch.square, patch.summary, square, summary)
+  }
+
+  if state.patch_or_joined(name, square) is some(patch) {
+    original.summary_is_unique(seabed, square, patch.summary, summary)
+  }
+}
+
+proof fn true_cells_contradict_nothing(
+  seabed: Seabed,
+  state: State,
+  name: Name,
+  square: Square,
+  cells: List<Sounding>,
+) {
+  require state.is_true_of(seabed, name), cells == original.soundings_in(seabed, square)
+  claim original.is_summary_of(seabed, square, summaries.of_cells(square, cells))
+  claim every patch in state.patches_of(name) {
+    if square.contains(patch.square) {
+      patch.summary == summaries.of_part(square, cells, patch.square)
+    }
+  } by {
+    original.summary_is_unique(
+      seabed,
+      patch.square,
+      patch.summary,
+      summaries.of_part(square, cells, patch.square),
+    )
+  }
+
+  original.cells_add_up(seabed, square, cells)
+}

@@ -1103,6 +1103,30 @@ test "a second overview shows up each of two summaries that were swapped" {
   })
 }
 
+test "an overview is rejected if a square has too few cells for its summary" {
+  with_server(() => {
+    (one, two) = ("UPLOAD one 1 1 088712be8a582fca", "UPLOAD two 2 1 be6ef8c8ec1f04ca")
+    expect announce("one", one) == "NEED overview"
+    expect send("one", "50..60/088712be8a582fca") == "ERR contradiction"
+    sign_in_staff("ann")
+    expect send("ann", "ASK one 50 0,0 0,0") == "UNDECIDED"
+    expect announce("one again", one) == "NEED overview"
+    expect send("one again", "10..10/088712be8a582fca") == "DONE"
+
+    announce_twice(two)
+    expect announce("two", two) == "NEED overview"
+    expect send("two", "10..90?/be6ef8c8ec1f04ca") == "ERR contradiction"
+    expect announce("two again", two) == "NEED overview"
+    expect send("two again", "10..90/be6ef8c8ec1f04ca") == "NEED cells:0,0,2,1"
+
+    // A later overview that fails those checks disputes nothing.
+    expect send("first", "10..90?/be6ef8c8ec1f04ca") == "ERR contradiction"
+    expect send("second", "10..90/be6ef8c8ec1f04cb") == "ERR contradiction"
+    expect send("ann", "ASK two 10 0,0 1,0") == "OPEN 0,0 1,0"
+    expect send("two again", "10 90") == "DONE"
+  })
+}
+
 // Each half of this one large square has a shoal, so a half can hide its own and still add up.
 fn two_shoals() -> Seabed {
   Seabed.filled_by(64, 2, (x, _) => if x % 32 == 5 { 10 } else { i32(90 + x % 2) })

@@ -50,3 +50,23 @@ test "an overview has to add up to the grid's checksum" {
   expect of_overview(grid, whole.checksum, [whole]).size == 1
   expect of_overview(grid, whole.checksum +% 1, [whole]) fails Contradiction {}
 }
+
+// Returns every way to fill this many cells with gaps and two depths.
+fn fillings(count: Size) -> List<List<Sounding>> {
+  if count == 0 { return [[]] }
+  choices: List<Sounding> = [:unsurveyed, :depth(4), :depth(6)]
+  fillings(count - 1).flat_map(rest => choices.map(last => rest + [last]))
+}
+
+test "a summary is accepted just when some cells of its square could give its extremes and gaps" {
+  square = Square { x: 0, y: 0, width: each(1..=3), height: each(1..=2) }
+  possible = fillings(square.area()).map(cells => summaries.of_cells(square, cells))
+  for claimed in fillings(3).map(cells => summaries.of_cells(Square { ..strip, width: 3 }, cells)) {
+    if possible.first_where(it => (it.span, it.has_gaps) == (claimed.span, claimed.has_gaps))
+        is some(real) {
+      expect Patch(square, real).summary == real
+    } else {
+      expect Patch(square, claimed) fails Contradiction {}
+    }
+  }
+}

@@ -20,7 +20,7 @@ None.
 ## Other rules
 
 ### Decided by the owner
-- A summary proves a depth. Nothing can check its extremes until a finer piece arrives, so a launch that gets them wrong, or sends its summaries in the wrong order, can cause a wrong `OPEN`.
+- A summary proves a depth. Unless its square is too small for them, nothing can check its extremes until another piece arrives, so a launch that gets them wrong, or sends its summaries in the wrong order, can cause a wrong `OPEN`.
 - A contradiction disputes its own square, which proves nothing until its cells arrive and match. That can withdraw an answer. The launch's other summaries are still trusted.
 - If the disk is full, a dispute can't be saved, so the launch gets `ERR down` and the early answer stands.
 - A route only steps between cells that share an edge, and never diagonally.

@@ -74,6 +74,8 @@ A summary is `shallowest..deepest/checksum`. It has a `?` before the slash if an
 
 A checksum is 16 hex digits. It's the sum, modulo 2^64, of a number for each surveyed cell: SplitMix64's first output for the seed `x << 48 | y << 32 | depth & 0xffffffff`. So quarters add up to their square, and each piece is checked as it arrives.
 
+An overview gets `ERR contradiction`, and changes nothing, if it doesn't add up to the grid's checksum, if a flat square's checksum is wrong, or if a square has too few cells for its summary: one for each different extreme, and one more for a `?`.
+
 A piece whose extremes, gaps or checksum differ from its summary's gets `REFUSED square`. The upload goes on without it, and ends with `ERR disputed` in place of `DONE`. The next connection is asked for that square's cells. If it was the summary that was wrong, staff have to drop the survey. Each `NEED` or `DONE` confirms that the earlier pieces are saved, unless they were refused or were no longer needed.
 
 If two connections both send an overview, the later one has to pass the same checks, and agree with the first. Each large square whose extremes, gaps or checksum differ gets `REFUSED square`, row by row, even if it has since been split or filled. The first summary is still the one to match.
@@ -90,10 +92,10 @@ A launch is *honest* if its header and pieces all describe one seabed, as the pr
 The search itself isn't proved. Each route and barrier that it finds is checked on every call, and it's those checks that are proved. Nothing proves that a question is ever settled, since `UNDECIDED` breaks none of these rules.
 
 **Contradictions.**
-- A square's quarters or cells are refused if they don't add up to its summary, or a flat quarter's checksum is wrong. Until the square is split, they're refused for no other reason.
+- A square's quarters or cells are refused if they don't add up to its summary, or a quarter fails the checks that an overview's squares get. Until the square is split, they're refused for no other reason.
 - A later overview is refused in exactly those large squares where it differs from the earlier summary.
 - In both, if another connection has split the square meanwhile, finding its old summary is only tested. So is refusing a piece that contradicts a smaller or a larger square's summary.
-- An overview is only accepted if it adds up to the grid's checksum, and each flat square's checksum is right.
+- An overview is only accepted if it adds up to the grid's checksum, each flat square's checksum is right, and each square has enough cells for its summary. How many that takes is only tested.
 - A piece is only accepted for the grid that its launch announced.
 - None of a refused piece is stored. Each stored square that overlaps a refused one is marked as disputed, unless its cells have arrived, and no other square changes.
 - An accepted piece never makes a square shallower or deeper than its summary said, or adds a gap that it left out.

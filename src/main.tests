@@ -1607,10 +1607,14 @@ fn Upload.send_late_overview(edit self) {
   if @said == "NEED overview" { @send_round() }
   spare = @spares.pop() else return
   var summaries = (@model.seabed.piece("overview") else "").words().map(word => copy word)
-  for i, area in @model.large_squares() {
-    if area.width * area.height >= 3 and @rng.below(3) == 0 {
-      summaries[i] = "{["0..1", "0..1?"][@rng.below(2)]}/{summaries[i].cut('/').1 else ""}"
-    }
+  for edit summary in summaries {
+    depths = ["0..1", "0..1?"].get(@rng.below(6)) else continue
+    summary = "{depths}/{summary.cut('/').1 else ""}"
+  }
+
+  if not @model.has_cells_for(summaries) {
+    expect send(spare, summaries.join(" ")) == "ERR contradiction"
+    return
   }
 
   refusals = @model.compare_overview(summaries)

@@ -240,7 +240,17 @@ pub fn Model.refuse(edit self, request: Str) {
   @refused.push(area)
 }
 
-pub fn Model.large_squares(self) -> List<Area> { @area_of("overview").cut_into(64, 64) }
+fn Model.large_squares(self) -> List<Area> { @area_of("overview").cut_into(64, 64) }
+
+pub fn Model.has_cells_for(self, summaries: [Text]) -> Bool {
+  for i, area in @large_squares() {
+    depths = summaries[i].cut('/').0
+    extremes = Set.of(depths.trim_suffix("?").replace("..", " ").words().map(word => copy word))
+    if area.width * area.height < extremes.size + depths.count("?") { return false }
+  }
+
+  true
+}
 
 // Takes a second overview's summaries, and returns the lines that refuse them. The first was true.
 pub fn Model.compare_overview(edit self, summaries: [Text]) -> List<Text> {

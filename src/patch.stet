@@ -30,6 +30,7 @@ pub fn Patch.new(square: Square, summary: Summary) -> Patch fails Contradiction 
     result.square == square and result.summary == summary and result.is_fresh()
   }
 
+  if square.area() < summary.fewest_cells() { fail Contradiction {} }
   patch = Patch { square, summary, detail: :summarized }
   sounding = summary.only_sounding() else return patch
   patch.filled_with(List.filled(square.area(), sounding))
@@ -48,8 +49,9 @@ pub fn Patch.joined(square: Square, parts: [Summary]) -> Patch {
   Patch { square, summary: summaries.of_parts(parts), detail: :summarized }
 }
 
-// A summary can only be checked by itself if it says what every cell is.
+// By itself, a summary's checksum can only be checked if it says what every cell is.
 pub spec fn is_plausible(square: Square, summary: Summary) -> Bool {
+  if square.area() < summary.fewest_cells() { return false }
   sounding = summary.only_sounding() else return true
   summaries.of_cells(square, List.filled(square.area(), sounding)) == summary
 }

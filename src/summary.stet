@@ -56,6 +56,12 @@ pub fn Summary.only_sounding(self) -> Sounding? {
   if span.shallowest == span.deepest and not @has_gaps { :depth(span.deepest) } else { none }
 }
 
+// It takes a cell for each different extreme, and one more for a gap.
+pub fn Summary.fewest_cells(self) -> Size {
+  span = @span else return Int(@has_gaps)
+  Int(@has_gaps) + if span.shallowest == span.deepest { 1 } else { 2 }
+}
+
 // Summarizes a square's cells, which are listed row by row.
 pub fn of_cells(square: Square, cells: [Sounding]) -> Summary {
   require cells.size == square.area()

@@ -11,6 +11,12 @@ test "a file that isn't a grid is refused, with its line" {
   expect Seabed.parse("1\n".repeat(2049)) fails InvalidGrid { line_number: 2049 }
 }
 
+test "a file with a bad line ending is refused, with its line" {
+  (text, line) =
+    each(("100 100\n100 10", 2), ("1 2\r3 4\r", 1), ("1 2\r3 4\n", 1), ("1 2\r\n3 4\r", 2))
+  expect Seabed.parse(text) fails e and e.line_number == line
+}
+
 // The checksum of a 0 at 0,0 is SplitMix64's published first output for the seed 0.
 test "each request gets a line" {
   seabed = Seabed.parse("0 ? ?")

@@ -17,6 +17,41 @@ test "a file with a bad line ending is refused, with its line" {
   expect Seabed.parse(text) fails e and e.line_number == line
 }
 
+data Row { depths: [i32?; 2], has_crlf: Bool }
+
+fn Row.line(self) -> Text {
+  words = @depths.map(cell => if cell is some(depth) { "{depth}" } else { "?" })
+  "{words.join(" ")}{if @has_crlf { "\r\n" } else { "\n" }}"
+}
+
+test "wherever a file is cut, it's refused at that line, or gives its whole rows exactly" (
+  rows: [Row; 3],
+) {
+  var whole = "", depths = List<i32?>()
+  for y, row in rows {
+    line = row.line()
+    for size in 1..line.size {
+      expect Seabed.parse(whole + line[..size]) fails e and e.line_number == y + 1
+    }
+
+    whole.add(line)
+    depths.extend(row.depths)
+    expect Seabed.parse(whole) == Seabed { width: 2, height: y + 1, depths }
+  }
+}
+
+test "a CR anywhere but in a CRLF is refused at its line" (rows: [Row; 3]) {
+  text = rows.map(row => row.line()).join("")
+  for at in 0..=text.size {
+    changed = "{text[..at]}\r{text[at..]}"
+    if changed.count("\r") == changed.count("\r\n") {
+      expect Seabed.parse(changed) == Seabed.parse(text)
+    } else {
+      expect Seabed.parse(changed) fails e and e.line_number == text[..at].count("\n") + 1
+    }
+  }
+}
+
 // The checksum of a 0 at 0,0 is SplitMix64's published first output for the seed 0.
 test "each request gets a line" {
   seabed = Seabed.parse("0 ? ?")

@@ -17,6 +17,8 @@ Once it's listening, upload a grid. The file has a line for each row, with a who
 
     tmp/launch --server 127.0.0.1:9000 harbor examples/harbor.txt
 
+Every line, including the last, has to end in LF or CRLF, and a CR may come nowhere else. Otherwise the launch names the first bad line, and exits with 1 before it connects. A file that's cut exactly between rows can't be told from a shorter grid.
+
 Staff can use any line client, such as bash:
 
     exec 3<> /dev/tcp/127.0.0.1/9000

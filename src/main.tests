@@ -158,7 +158,7 @@ test "an overview of some other grid is rejected" {
 
 test "a malformed piece ends the connection, and changes nothing" {
   with_server(() => {
-    seabed = Seabed.parse("4 5 6")
+    seabed = Seabed.parse("4 5 6\n")
     expect begin("launch", seabed) == "NEED cells:0,0,3,1"
     expect send("launch", each("4 5", "4 5 6 7", "4 5.0 6", "4 5 4294967302", "")) == "ERR bad"
     expect finish("again", seabed, announce("again", seabed.header("bar"))) == "DONE"
@@ -215,7 +215,7 @@ test "a launch can't use staff's commands, nor staff a launch's" {
 // A reply that depended on the survey, or that named a token, would differ from these.
 test "a stranger learns nothing of the surveys or the tokens, and can't drop anything" {
   with_server(() => {
-    seabed = Seabed.parse("4 5 6")
+    seabed = Seabed.parse("4 5 6\n")
     expect finish("launch", seabed, begin("launch", seabed)) == "DONE"
     name = each("bar", "other")
     (greeting, error) = each(
@@ -252,7 +252,7 @@ test "the overview alone can show a route or a barrier" {
 
 test "a gap in the survey is never crossed, however little depth is required" {
   with_server(() => {
-    seabed = Seabed.parse("9 ? 9\n9 9 ?")
+    seabed = Seabed.parse("9 ? 9\n9 9 ?\n")
     need = begin("launch", seabed)
     sign_in_staff("ann")
     expect send("ann", "ASK bar -2147483648 0,0 2,0") == "UNDECIDED"
@@ -277,7 +277,7 @@ test "a square that was contradicted proves nothing until its cells arrive" {
 // The checksum doesn't cover a summary's extremes, so only a finer piece can show them to be wrong.
 test "a summary that hides a shoal loses its route, and its upload never finishes" {
   with_server(() => {
-    seabed = Seabed.parse("8 2 9")
+    seabed = Seabed.parse("8 2 9\n")
     overview = seabed.reply(announce("launch", seabed.header("bar"))) else ""
     need = send("launch", overview.replace("2..9", "8..9"))
     sign_in_staff("ann")
@@ -585,7 +585,7 @@ test "a watch ends at the next command, or when its survey is dropped" {
 // Each `send` takes 100 ms, so two of them fit in the pause after a watcher's search.
 test "a watcher loses a false route when its survey is dropped and at once announced again" {
   with_server(() => {
-    seabed = Seabed.parse("8 2 9")
+    seabed = Seabed.parse("8 2 9\n")
     overview = seabed.reply(announce("launch", seabed.header("bar"))) else ""
     _ = send("launch", overview.replace("2..9", "8..9"))
     sign_in_staff("ann")
@@ -612,7 +612,7 @@ table Stage  | span: Str | has_cells: Bool | answer: Str {
 
 // Returns all of the lines that bring a new survey to this stage.
 fn Stage.upload(self) -> Text {
-  seabed = Seabed.parse("8 2 9")
+  seabed = Seabed.parse("8 2 9\n")
   var lines: List<Text> = ["LAUNCH {launch_token}", seabed.header("bar")]
   if @span != "" {
     lines.push((seabed.piece("overview") else "").replace("2..9", @span))
@@ -870,9 +870,9 @@ test "each WIDEST describes one moment, while several staff ask and pieces arriv
 
 // ## Renaming
 
-fn december() -> Seabed { Seabed.parse("90 31 80\n92 55 ?") }
+fn december() -> Seabed { Seabed.parse("90 31 80\n92 55 ?\n") }
 
-fn january() -> Seabed { Seabed.parse("90 60 80\n92 55 ?") }
+fn january() -> Seabed { Seabed.parse("90 60 80\n92 55 ?\n") }
 
 const december_grid = "GRID 3 2\n90 31 80\n92 55 ?"
 const january_grid = "GRID 3 2\n90 60 80\n92 55 ?"
@@ -1204,7 +1204,7 @@ fn small_bar() -> Seabed {
 
 test "a piece that's cut off by the link isn't taken for a whole one" {
   with_server(() => {
-    seabed = Seabed.parse("4 5 66")
+    seabed = Seabed.parse("4 5 66\n")
     _ = begin("launch", seabed)
     _ = write_bytes("launch", "4 5 6", 1s)
     close("launch")

@@ -3,15 +3,23 @@
 
 const max_side = 2048
 const large_side = 64
+const byte_order_mark = "\u{feff}"
 
 // A depth is none if its cell is unsurveyed.
 pub data Seabed { width: Size, height: Size, depths: List<i32?> }
 
-pub data InvalidGrid { line_number: Int }
+pub type Problem = not_a_row | no_ending | stray_cr
+
+pub data InvalidGrid { line_number: Int, problem: Problem = :not_a_row }
 
 pub InvalidGrid is Shown {
   fn text(self) -> LogLine {
-    "line {@line_number} isn't a row of the grid, which has 1 to 2048 equal rows of depths or ?"
+    match @problem {
+      :not_a_row =>
+        "line {@line_number} isn't a row of the grid, which has 1 to 2048 equal rows of depths or ?"
+      :no_ending => "line {@line_number} doesn't end in LF or CRLF, so the file may be cut short"
+      :stray_cr => "line {@line_number} has a CR that isn't followed by LF"
+    }
   }
 }
 
@@ -27,15 +35,17 @@ pub fn Seabed.filled_by(width: Size, height: Size, depth_at: fn(Int, Int) -> i32
 
 // Reads a line for each row, with a whole number or ? for each cell.
 pub fn Seabed.parse(text: Str) -> Seabed {
-  rows = text.lines()
-  width = rows.first()?.words().count() else 0
-  if not (1 <= width <= max_side) { fail InvalidGrid { line_number: 1 } }
+  rows = text.trim_prefix(byte_order_mark).split_inclusive('\n')
+  width = rows.first()?.words().count() else fail InvalidGrid { line_number: 1 }
 
   var depths = List<i32?>()
   for y, row in rows {
     invalid = InvalidGrid { line_number: y + 1 }
+    if row.trim_suffix("\r\n").has('\r') { fail InvalidGrid { ..invalid, problem: :stray_cr } }
+    if not row.ends_with("\n") { fail InvalidGrid { ..invalid, problem: :no_ending } }
+
     words = row.words().list()
-    if words.size != width or y >= max_side { fail invalid }
+    if words.size != width or not (1 <= width <= max_side) or y >= max_side { fail invalid }
     for word in words {
       depths.push(if word == "?" { none } else { parse_depth(word) else fail invalid })
     }
@@ -46,7 +56,7 @@ pub fn Seabed.parse(text: Str) -> Seabed {
 
 fn parse_depth(word: Str) -> i32? { i32.of(try word.to_int()) }
 
-// Writes the rows as `parse` reads them.
+// Writes the rows as `parse` reads them, but without the last line's ending.
 pub fn Seabed.text(self) -> Text {
   List.filled_by(@height, y => @cells(Area { x: 0, y, width: @width, height: 1 })).join("\n")
 }

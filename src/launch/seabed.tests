@@ -1,20 +1,26 @@
 test "a grid reads back as it was written" {
   text = "-2147483648 ? 0\n7 2147483647 ?"
-  expect Seabed.parse("{text}\n").text() == text
+  expect Seabed.parse("{each("", byte_order_mark)}{text}\n").text() == text
 }
 
 test "a file that isn't a grid is refused, with its line" {
-  expect Seabed.parse("") fails InvalidGrid { line_number: 1 }
-  expect Seabed.parse("1 2\n3") fails InvalidGrid { line_number: 2 }
-  expect Seabed.parse("1 2\n3 4.5") fails InvalidGrid { line_number: 2 }
-  expect Seabed.parse("2147483648") fails InvalidGrid { line_number: 1 }
-  expect Seabed.parse("1\n".repeat(2049)) fails InvalidGrid { line_number: 2049 }
+  expect Seabed.parse("") fails InvalidGrid { line_number: 1, problem: :not_a_row }
+  expect Seabed.parse("\n") fails InvalidGrid { line_number: 1, problem: :not_a_row }
+  expect Seabed.parse("1 2\n3\n") fails InvalidGrid { line_number: 2, problem: :not_a_row }
+  expect Seabed.parse("1 2\n3 4.5\n") fails InvalidGrid { line_number: 2, problem: :not_a_row }
+  expect Seabed.parse("2147483648\n") fails InvalidGrid { line_number: 1, problem: :not_a_row }
+  expect Seabed.parse("1\n".repeat(2049)) fails InvalidGrid {
+    line_number: 2049,
+    problem: :not_a_row,
+  }
 }
 
 test "a file with a bad line ending is refused, with its line" {
-  (text, line) =
-    each(("100 100\n100 10", 2), ("1 2\r3 4\r", 1), ("1 2\r3 4\n", 1), ("1 2\r\n3 4\r", 2))
-  expect Seabed.parse(text) fails e and e.line_number == line
+  expect Seabed.parse("100 100\n100 10") fails InvalidGrid { line_number: 2, problem: :no_ending }
+  expect Seabed.parse("1 2\n3") fails InvalidGrid { line_number: 2, problem: :no_ending }
+  expect Seabed.parse("1 2\r3 4\r") fails InvalidGrid { line_number: 1, problem: :stray_cr }
+  expect Seabed.parse("1 2\r3 4\n") fails InvalidGrid { line_number: 1, problem: :stray_cr }
+  expect Seabed.parse("1 2\r\n3 4\r") fails InvalidGrid { line_number: 2, problem: :stray_cr }
 }
 
 data Row { depths: [i32?; 2], has_crlf: Bool }
@@ -54,7 +60,7 @@ test "a CR anywhere but in a CRLF is refused at its line" (rows: [Row; 3]) {
 
 // The checksum of a 0 at 0,0 is SplitMix64's published first output for the seed 0.
 test "each request gets a line" {
-  seabed = Seabed.parse("0 ? ?")
+  seabed = Seabed.parse("0 ? ?\n")
   expect seabed.header("bar") == "UPLOAD bar 3 1 e220a8397b1dcdaf"
   expect seabed.reply("NEED overview") == "0..0?/e220a8397b1dcdaf"
   expect seabed.reply("NEED quarters:0,0,3,1 cells:0,0,2,1")
@@ -63,5 +69,5 @@ test "each request gets a line" {
 
 test "a request for something outside the grid gets no reply" {
   need = each("NEED cells:2,0,2,1", "NEED quarters:0,0,0,1", "NEED cells:0,-1,1,1", "NEED more")
-  expect Seabed.parse("0 ? ?").reply(need) is none
+  expect Seabed.parse("0 ? ?\n").reply(need) is none
 }

@@ -2,8 +2,8 @@
 import random
 import tasks
 import server/scenarios {
-  checkpoint, close, kill, power_loss, send_sigterm, set_disk_fault, start, wait, write_bytes,
-  write_bytes_until,
+  checkpoint, close, kill, power_loss, send_sigterm, set_disk_fault, start, start_command, wait,
+  write_bytes, write_bytes_until,
 }
 import ./launch/seabed { Seabed }
 import ./model { Ask, Model }
@@ -40,6 +40,47 @@ test "a token only works for its own role, and nothing runs without one" {
     expect reply.bytes() == error
     expect reply.is_closed()
     expect announce("launch", "UPLOAD bar 2 2 00000000000000ff") == "NEED overview"
+  })
+}
+
+const token_a = "0123456789abcdef0123456789abcdef"
+const token_b = "fedcba9876543210fedcba9876543210"
+
+// Starts the server with these variables. `scenario` gets what it logged if it refused them.
+fn with_tokens(launches: Str, staff: Str, scenario: fn(Text?)) {
+  variables = ["LAUNCH_TOKENS={launches}", "STAFF_TOKENS={staff}"]
+  scenarios.run(main, autostart: false, settings: [variables[0], variables[1]], () => {
+    server = start_command("--listen 127.0.0.1:8090")
+    code = server.wait_for_exit(1s) else return scenario(none)
+    expect code == 2 and server.stdout() == ""
+    scenario(server.stderr())
+  })
+}
+
+test "the server doesn't start with a token that's shared, too long or has a space" {
+  (long, spaced) = (token_a.repeat(8), "{token_a} x")
+  (launches, staff, problem) = each(
+    (
+      "petrel:{token_a}",
+      "ann:{token_b},bob:{token_a}",
+      "STAFF_TOKENS: a token is also in LAUNCH_TOKENS",
+    ),
+    ("petrel:{long}", "ann:{token_b}", "LAUNCH_TOKENS: a token is too long"),
+    ("petrel:{token_b}", "ann:{long}", "STAFF_TOKENS: a token is too long"),
+    ("petrel:{spaced}", "ann:{token_b}", "LAUNCH_TOKENS: a token has a space"),
+    ("petrel:{token_b}", "ann:{spaced}", "STAFF_TOKENS: a token has a space"),
+  )
+  with_tokens(launches, staff, refusal => {
+    expect refusal is some(message) and message.contains(problem)
+    expect refusal is some(message)
+      and not message.contains(token_a)
+      and not message.contains(token_b)
+  })
+}
+
+test "the server starts with separate tokens, and a launch's isn't staff's" {
+  with_tokens("petrel:{token_a}", "ann:{token_b}", refusal => {
+    expect refusal is none and send("petrel", "STAFF {token_a}") == "ERR denied"
   })
 }
 

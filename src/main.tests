@@ -84,6 +84,52 @@ test "the server starts with separate tokens, and a launch's isn't staff's" {
   })
 }
 
+type TokenSize = Int where 0 <= it < 8
+type TokenMark = Int where 0 <= it < 8
+
+data Token { is_staff: Bool, size: TokenSize, mark: TokenMark }
+
+// Its size in bytes is either ordinary, or close to what fits in a line.
+fn Token.text(self) -> Text {
+  start = "{token_a}{["a", "b", "c", "d", "e", ":", "é", " "][@mark]}"
+  start + "x".repeat([40, 40, 40, 41, 248, 249, 250, 251][@size] - start.size)
+}
+
+fn Token.greeting(self, is_staff: Bool) -> Text {
+  "{if is_staff { "STAFF" } else { "LAUNCH" }} {@text()}"
+}
+
+// The library that reads a variable also takes a JSON object, from each token to its name.
+fn variable_of(tokens: [Token], is_json: Bool) -> Text {
+  if is_json or tokens.is_empty() {
+    return "\{{tokens.map(it => "\"{it.text()}\": \"ann\"").join(", ")}}"
+  }
+
+  tokens.map(it => "ann:{it.text()}").join(",")
+}
+
+test "the server starts just when each token signs in, and only for its own role" (
+  tokens: [Token; 3],
+  is_json: Bool,
+) {
+  launches = variable_of(tokens.filter(it => not it.is_staff), is_json)
+  staff = variable_of(tokens.filter(it => it.is_staff), is_json)
+  with_tokens(launches, staff, refusal => {
+    if refusal is some(message) {
+      expect message.contains("_TOKENS") and not message.contains(token_a)
+      expect Set.of(tokens.map(it => it.text())).size < tokens.size
+        or tokens.any(it => it.text().has(' ') or it.greeting(it.is_staff).size > 256)
+      return
+    }
+
+    for i, token in tokens {
+      expect send("own-{i}", token.greeting(token.is_staff)) == "OK"
+      other = token.greeting(not token.is_staff)
+      expect send("other-{i}", other) == if other.size > 256 { "ERR bad" } else { "ERR denied" }
+    }
+  })
+}
+
 test "a name belongs to the grid that first used it, even after a power failure" {
   with_server(() => {
     expect announce("first", "UPLOAD bar 100 70 00000000000000ff") == "NEED overview"

@@ -29,7 +29,7 @@ None.
 - The ship is a circle of that diameter, centered on a route's cell. It's over the cell `dx,dy` away when `max(0, 2|dx|-1)² + max(0, 2|dy|-1)² < beam²`.
 - A barrier leaves out a shoal that the ship could only come over while sticking out of the grid. A shoal that only joins the grid's edge to the first endpoint's own water is an island, as it is for beam 1.
 - The two-second limit doesn't cover an `ASK` that finds all 64 places taken. `ERR full` means that all 64 questions are still undecided, and finding that out takes about 7 s at the largest size.
-- Launches and staff sign in with separate tokens. Choosing good ones is left to whoever runs the server.
+- Launches and staff sign in with separate tokens, and the server doesn't start otherwise. Its message names the variable and the problem, but never a token. Choosing good ones is left to whoever runs the server.
 - An unfinished survey can't be renamed, since its launch would be stranded.
 - If the disk fails so that a rename may or may not have been saved, the connection is closed with no reply, since any `ERR` would mean that nothing changed.
 

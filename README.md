@@ -31,7 +31,7 @@ That prints:
     OPEN 0,2 1,2 2,2 3,2 4,2 5,2 6,2 7,2
     BARRIER 4,0 4,1 4,2 4,3
 
-Each of the server's two variables holds `name:token` pairs, separated by commas. Nothing is encrypted, so use a tunnel on a network that you don't trust.
+Each of the server's two variables holds `name:token` pairs, separated by commas. The server exits with 2, before it listens, if a token is in both, has a space in it, or is too long for its sign-in line: over 249 bytes for a launch, or 250 for staff. Nothing is encrypted, so use a tunnel on a network that you don't trust.
 
 ## The protocol
 

@@ -32,6 +32,10 @@ None.
 - Launches and staff sign in with separate tokens, and the server doesn't start otherwise. Its message names the variable and the problem, but never a token. Choosing good ones is left to whoever runs the server.
 - An unfinished survey can't be renamed, since its launch would be stranded.
 - If the disk fails so that a rename may or may not have been saved, the connection is closed with no reply, since any `ERR` would mean that nothing changed.
+- One question may hold up an upload for minutes, and staff can't withdraw it.
+- Staff aren't shown a survey's disputes, or that an answer rests on summaries. The squares under an open route aren't checked any sooner than the rest.
+- A malformed piece gets `ERR bad` and disputes nothing. A survey with a wrong summary has to be dropped and sent again.
+- README.md's limits stand: the memory for 32 surveys, the delay that many watchers cause, even past the times below, the launch's five minutes for a round, and stopping the server before its data is replaced.
 
 ### The rest
 - A cell of exactly the required depth is deep enough. The cells under the ship at both endpoints have to be deep enough too, and if it would stick out of the grid at either, the reply is `ERR outside`.

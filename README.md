@@ -33,6 +33,13 @@ That prints:
 
 Each of the server's two variables holds `name:token` pairs, separated by commas. The server exits with 2, before it listens, if a token is in both, has a space in it, or is too long for its sign-in line: over 249 bytes for a launch, or 250 for staff. Nothing is encrypted, so use a tunnel on a network that you don't trust.
 
+### Limits
+
+- The server needs about 1 GB of memory for 32 surveys of the largest size. With too little, uploads get `ERR down`, and a question's connection may be reset.
+- Many watchers delay answers and withdrawals. During an upload of the largest size, with about 100 watchers, an `ASK` took 3 s, and the last watcher lost a false route after nearly 4 s.
+- The launch gives up if a round takes over five minutes to get through. Run it again to resume.
+- Stop the server before you replace its data folder, as in a restore. Otherwise later uploads get `DONE`, but are gone after a restart.
+
 ## The protocol
 
 It's lines of text. The first is `LAUNCH token` or `STAFF token`, and gets `OK`. Any request may get `ERR word`, and src/rejection.stet explains each word but `down`, which means that a change couldn't be saved. An error closes a launch's connection. Staff's stays open, except after `bad` or `down`. Several lines may be sent together, and each reply is sent, in order, as soon as it's ready.
@@ -94,7 +101,7 @@ A launch is *honest* if its header and pieces all describe one seabed, as the pr
 The search itself isn't proved. Each route and barrier that it finds is checked on every call, and it's those checks that are proved. Nothing proves that a question is ever settled, since `UNDECIDED` breaks none of these rules.
 
 **Contradictions.**
-- A square's quarters or cells are refused if they don't add up to its summary, or a quarter fails the checks that an overview's squares get. Until the square is split, they're refused for no other reason.
+- A square's quarters or cells are refused if they don't add up to its summary, or a quarter fails the checks that an overview's squares get. While that square is stored whole, they're refused for no other reason.
 - A later overview is refused in exactly those large squares where it differs from the earlier summary.
 - In both, if another connection has split the square meanwhile, finding its old summary is only tested. So is refusing a piece that contradicts a smaller or a larger square's summary.
 - An overview is only accepted if it adds up to the grid's checksum, each flat square's checksum is right, and each square has enough cells for its summary. How many that takes is only tested.
@@ -131,10 +138,10 @@ The search itself isn't proved. Each route and barrier that it finds is checked 
 - That a question is answered as soon as the pieces allow, that an open route is a shortest one, and that watchers hear of changes.
 - Just which shoals a barrier lists, and in what order, and that `WIDEST`'s numbers are the greatest that `ASK` would allow.
 - The choice and order of requests, that older data opens, and that an upload comes to an end.
-- That an open question is kept until it's settled.
+- That an open question is kept until it's settled, even if its survey's name has just been reused.
 - That the checksum notices a wrong or misplaced depth.
-- The rest of parsing and printing, and what a stranger is told.
+- The rest of parsing and printing, what a stranger is told, and which tokens the server starts with.
 - That a rename is saved whole or not at all through a crash or a failing disk, that its reply agrees with what was saved, and that it works with 32 surveys and at the largest size.
 - Resuming after a cut link or a crash, and connections that act at the same time.
 
-The tests play generated uploads through the whole server, with several questions and beams, false pieces, cut links, power cuts, and dropped and renamed surveys, and compare each request and answer with a slow model. They also inject disk faults, and run grids of the largest size through the built programs. slow/timed.sh checks the time limits for `ASK`, `WIDEST` and `RENAME`, which need an optimized build.
+The tests play generated uploads through the whole server, with several questions and beams, false pieces, second overviews, cut links, power cuts, and dropped and renamed surveys, and compare each request and answer with a slow model. They also inject disk faults, and run grids of the largest size through the built programs. slow/timed.sh checks the time limits for `ASK`, `WIDEST` and `RENAME`, alone and sent together, which need an optimized build.

@@ -1,5 +1,7 @@
 # Reviews
 
+Both reviews' bugs have since been fixed. So have their points about a launch that's stranded by a rename, a second overview, damaged grid files and tokens. The owner has decided that the other points stay as they are, and NOTES.md records them.
+
 ## 2027-01-08, at 3e58640
 
 One small bug. I found no lost depth, no panic and no wrong answer about an honest launch's grid.

@@ -6,7 +6,7 @@ pub type Rejection =
   | exists         // A different grid already has that name, or for a rename, any survey does.
   | full           // There's no room for another survey, or another open question.
   | missing        // There's no such survey.
-  | contradiction  // The overview doesn't agree with itself, or with the grid's checksum.
+  | contradiction  // The overview doesn't agree with itself, or with the grid's size or checksum.
   | disputed       // The upload can't finish, because some of its pieces were refused.
   | incomplete     // The survey hasn't all arrived yet.
   | outside        // The ship wouldn't be wholly in the grid at an endpoint.

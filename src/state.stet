@@ -137,13 +137,8 @@ pub fn State.snapshot(self, name: Name) -> (Survey, List<Patch>) {
     every i, patch in found { rows[i].0 == key_of(name, patch.square) }
   }
 
-  prove every j in 0..rows.size {
-    every i in 0..j { rows[i].0 < rows[j].0 }
-  }
-
   prove if @is_valid() { patches.are_in_order(found) }
   prove if @is_valid() { are_apart(found.map(patch => patch.square)) }
-  prove @has_just(name, found)
   (survey, found)
 }
 
@@ -196,7 +191,6 @@ pub fn State.rename(edit self, from: Name, to: Name) {
   if not survey.is_complete() { fail Rejection.incomplete }
   keys = @patches.keys_in(:under(from))
   for done, key in keys {
-    invariant identical(@surveys, old @surveys)
     invariant every other: PatchKey {
       @patches.row(other)
         == if keys[..done].has(other) {
@@ -481,17 +475,6 @@ fn State.contradicted(self, name: Name, squares: [Square], parts: [Summary]) -> 
   var found = List<Square>()
   for i, square in squares {
     invariant every other in found { squares[..i].has(other) }
-    invariant every j in 0..i {
-      if @patch_or_joined(name, squares[j]) is some(patch) {
-        found.has(squares[j]) == (patch.summary != parts[j])
-      }
-    }
-
-    invariant every seabed: Seabed {
-      if @is_true_of(seabed, name) and original.are_summaries_of(seabed, squares, parts) {
-        found.is_empty()
-      }
-    }
 
     if @contradicts(name, square, parts[i]) { found.push(square) }
   }

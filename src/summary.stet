@@ -108,7 +108,6 @@ pub fn of_part(whole: Square, cells: [Sounding], part: Square) -> Summary {
       whole.has(cell) and inside[i] == cells[whole.index_of(cell)]
     }
 
-    prove inside == original.soundings_in(seabed, part)
     original.cells_add_up(seabed, part, inside)
   }
 

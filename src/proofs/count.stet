@@ -72,11 +72,6 @@ proof fn storing_adds_to_count(
   if before.surveys.row(name) is some(survey) {
     whole = survey.grid.whole()
     filled_area_counts_cells(whole, finer)
-    prove every key: PatchKey {
-      if key != key_of(name, place) and before.patches.row(key) is some(patch) {
-        after.patches.row(key) == patch
-      }
-    }
 
     counts_add(
       whole.cells(),

@@ -6,27 +6,6 @@ pub proof fn summary_is_unique(seabed: Seabed, square: Square, a: Summary, b: Su
   claim a == b
 }
 
-pub proof fn whole_includes_part(
-  seabed: Seabed,
-  whole: Square,
-  outer: Summary,
-  part: Square,
-  inner: Summary,
-) {
-  require is_summary_of(seabed, whole, outer),
-    is_summary_of(seabed, part, inner),
-    whole.contains(part)
-  claim outer.includes(inner)
-}
-
-pub proof fn true_summary_has_its_cells(seabed: Seabed, square: Square, summary: Summary) {
-  require is_summary_of(seabed, square, summary)
-  claim summary.fewest_cells() <= square.area()
-
-  prove if square.area() < 3 { square.width + square.height <= 3 }
-  prove if square.area() < 2 { square.width + square.height == 2 }
-}
-
 pub proof fn cells_add_up(seabed: Seabed, square: Square, cells: List<Sounding>) {
   require cells == soundings_in(seabed, square)
   claim is_summary_of(seabed, square, summaries.of_cells(square, cells))

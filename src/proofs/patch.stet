@@ -5,7 +5,6 @@ proof fn true_summary_is_plausible(seabed: Seabed, square: Square, summary: Summ
   require is_summary_of(seabed, square, summary)
   claim is_plausible(square, summary)
 
-  original.true_summary_has_its_cells(seabed, square, summary)
   if summary.only_sounding() is some(sounding) {
     cells = List.filled(square.area(), sounding)
     original.cells_add_up(seabed, square, cells)

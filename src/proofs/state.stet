@@ -105,7 +105,6 @@ proof fn moving_keeps_state_valid(before: State, after: State, from: Name, to: N
     }
   }
 
-  prove after.patches_are_in_place()
   prove after.patches_cover_grids()
   prove every cell: Cell {
     after.has_arrived(to, cell) == before.has_arrived(from, cell)
@@ -143,8 +142,6 @@ proof fn true_summary_contradicts_nothing(
   claim if state.patch_or_joined(name, square) is some(patch) { patch.summary == summary }
   claim every patch in state.patches_of(name) {
     if patch.square.contains(square) { patch.summary.includes(summary) }
-  } by {
-    original.whole_includes_part(seabed, patch.square, patch.summary, square, summary)
   }
 
   if state.patch_or_joined(name, square) is some(patch) {

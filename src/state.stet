@@ -384,7 +384,7 @@ pub fn State.receive(edit self, header: Header, piece: Piece) -> List<Square> {
 
   // So are the summaries that the survey was waiting for.
   claim if succeeds and piece is :overview(parts) and (old @surveys).row(header.name)?.pieces == 0 {
-    @holds_summaries(header.name, header.grid.large_squares(), parts)
+    result.is_empty() and @holds_summaries(header.name, header.grid.large_squares(), parts)
   }
 
   claim if succeeds

@@ -1,6 +1,19 @@
 // Lemmas about tiles, and about adding something up over a square's cells.
 part of grid
 
+// The code and its claims both call these two, so this ties them to the cells.
+pub proof fn overlaps_and_contains_go_by_cells(a: Square, b: Square) {
+  claim a.overlaps(b) == any cell: Cell { a.has(cell) and b.has(cell) }
+  claim a.contains(b) == every cell: Cell {
+    if b.has(cell) { a.has(cell) }
+  }
+
+  shared_corner = Cell { x: max(a.x, b.x), y: max(a.y, b.y) }
+  prove a.overlaps(b) == (a.has(shared_corner) and b.has(shared_corner))
+  (first, last) = (Cell { x: b.x, y: b.y }, Cell { x: b.x + b.width - 1, y: b.y + b.height - 1 })
+  prove b.has(first) and b.has(last) and a.contains(b) == (a.has(first) and a.has(last))
+}
+
 pub proof fn a_tile_has_the_corner(whole: Square, parts: [Square]) {
   require whole.is_tiled_by(parts)
   claim any part in parts { part.x == whole.x and part.y == whole.y }

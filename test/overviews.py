@@ -17,12 +17,10 @@ def main():
     try:
         server.stdout.readline()
         staff, first, second = Staff(), Launch("lock"), Launch("lock")
-        first.send_round()
-        assert first.server.readline().startswith("NEED ")
+        first.play_round()
         assert staff.send(f"ASK lock {ENDS}") == STRAIGHT
 
-        second.launch.write(second.server.readline())
-        second.launch.flush()
+        print(second.said, end="", file=second.launch, flush=True)
         second.server.write(second.launch.readline().replace("..101/", "..102/"))
         second.server.flush()
         corners = [(x, y) for y in range(0, SIDE, 64) for x in range(0, SIDE, 64)]

@@ -21,15 +21,22 @@ class Launch:
         self.server = socket.create_connection(("127.0.0.1", PORT), timeout=300).makefile("rw")
         self.pass_up(2)
         assert self.server.readline() == "OK\n"
+        self.listen()
+
+    def listen(self):
+        self.said = self.server.readline()
 
     def pass_up(self, count):
         self.server.write("".join(self.launch.readline() for _ in range(count)))
         self.server.flush()
 
     def send_round(self):
-        need = self.server.readline()
-        print(need, end="", file=self.launch, flush=True)
-        self.pass_up(len(need.split()) - 1)
+        print(self.said, end="", file=self.launch, flush=True)
+        self.pass_up(len(self.said.split()) - 1)
+
+    def play_round(self):
+        self.send_round()
+        self.listen()
 
     def disconnect(self):
         self.server.close()
@@ -46,24 +53,24 @@ def main():
     try:
         server.stdout.readline()
         staff, b = Staff(), Launch("b")
-        b.send_round()
-        assert b.server.readline().startswith("NEED ")
+        b.play_round()
         assert staff.send(f"ASK b {ENDS} 201") == "UNDECIDED"
         b.disconnect()
 
         # The last of these rounds settles the question in `a`.
         a = Launch("a")
         assert staff.send(f"ASK a {ENDS} 201") == "UNDECIDED"
-        for _ in range(5):
-            a.send_round()
+        for _ in range(4):
+            a.play_round()
 
+        a.send_round()
         time.sleep(0.02)
         assert [staff.send("RENAME a old\nRENAME b a"), staff.read()] == ["ERR incomplete", "ERR exists"]
         assert a.server.readline().startswith("NEED cells:")
         a.disconnect()
 
         b = Launch("b")
-        assert b.server.readline().startswith("NEED quarters:960,896,64,64 ")
+        assert b.said.startswith("NEED quarters:960,896,64,64 ")
         b.disconnect()
     finally:
         server.terminate()

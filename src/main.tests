@@ -7,27 +7,13 @@ import server/scenarios {
 }
 import ./launch/seabed { Seabed }
 import ./model { Ask, Model }
+import ./scenes/helpers {
+  along_row, announce, begin, begin_with_question, expect_grid, finish, launch_token, news,
+  play_round, send, sign_in_staff, staff_token, upload_as, upload_whole, with_server,
+}
+import ./scenes/seabeds { bar_with_gap, december, january, slope, small_bar, with_depth }
 
 with scenarios
-
-const launch_token = "the-launch-s-own-token"
-const staff_token = "the-harbor-office-s-token"
-
-fn with_server(scenario: fn()) {
-  tokens = ["LAUNCH_TOKENS=petrel:{launch_token}", "STAFF_TOKENS=ann:{staff_token}"]
-  scenarios.run(main, settings: ["--listen", "127.0.0.1:8090", tokens[0], tokens[1]], scenario)
-}
-
-// Sends a line on the named connection, which stays open, and returns what comes back.
-fn send(connection: Str, line: Str) -> Text {
-  write_bytes(connection, "{line}\n", 10s).bytes().utf8_lossy().trim_end()
-}
-
-// Signs in as a launch, and sends a header.
-fn announce(connection: Str, header: Str) -> Text {
-  expect send(connection, "LAUNCH {launch_token}") == "OK"
-  send(connection, header)
-}
 
 test "a token only works for its own role, and nothing runs without one" {
   with_server(() => {
@@ -167,33 +153,6 @@ test "there's room for 32 surveys" {
 
 // ## Uploads
 
-// Three large squares in a row, which get shallower toward the right.
-fn slope() -> Seabed { Seabed.filled_by(192, 64, (x, y) => i32(400 - x - y % 2)) }
-
-fn Seabed.with_depth(self, x: Size, y: Size, depth: i32?) -> Seabed {
-  var changed = copy self
-  changed.depths[y * @width + x] = depth
-  changed
-}
-
-// Answers one round's requests, and returns what the server says next.
-fn play_round(connection: Str, seabed: Seabed, need: Str) -> Text {
-  send(connection, seabed.reply(need) else panic("not a request: {need}"))
-}
-
-// Answers requests until they stop, and returns the server's last words.
-fn finish(connection: Str, seabed: Seabed, need: Str) -> Text {
-  var said = copy need
-  while said.starts_with("NEED ") { said = play_round(connection, seabed, said) }
-
-  said
-}
-
-// Announces the survey "bar" and sends its overview. Returns the next request.
-fn begin(connection: Str, seabed: Seabed) -> Text {
-  play_round(connection, seabed, announce(connection, seabed.header("bar")))
-}
-
 // This checksum was worked out from README.md's description, and not by either program.
 test "the upload in README.md" {
   with_server(() => {
@@ -225,7 +184,7 @@ test "flat and unsurveyed squares are never requested" {
 
 test "a piece that contradicts its summary is refused, and requested again after a reconnection" {
   with_server(() => {
-    wrong = slope().with_depth(130, 5, each<i32?>(3, 900, 250, none))
+    wrong = with_depth(slope(), 130, 5, each<i32?>(3, 900, 250, none))
     expect play_round("launch", wrong, begin("launch", slope()))
       == "REFUSED 128,0,64,64\nNEED cells:64,0,64,64"
     expect finish("launch", slope(), "NEED cells:64,0,64,64") == "ERR disputed"
@@ -238,7 +197,7 @@ test "a piece that contradicts its summary is refused, and requested again after
 test "an overview of some other grid is rejected" {
   with_server(() => {
     need = announce("launch", slope().header("bar"))
-    expect play_round("launch", slope().with_depth(1, 1, 397), need) == "ERR contradiction"
+    expect play_round("launch", with_depth(slope(), 1, 1, 397), need) == "ERR contradiction"
     expect announce("again", slope().header("bar")) == "NEED overview"
   })
 }
@@ -253,12 +212,6 @@ test "a malformed piece ends the connection, and changes nothing" {
 }
 
 // ## Finished surveys
-
-fn sign_in_staff(connection: Str) { expect send(connection, "STAFF {staff_token}") == "OK" }
-
-fn expect_grid(connection: Str, seabed: Seabed, name: Str = "bar") {
-  expect send(connection, "GRID {name}") == "GRID {seabed.width} {seabed.height}\n{seabed.text()}"
-}
 
 test "staff get back exactly the launch's grid, and only once it has all arrived" {
   with_server(() => {
@@ -283,7 +236,7 @@ test "a launch can't add to a survey that was dropped, or to a new one with its 
     expect send("ann", "DROP bar") == "OK"
     expect send("ann", "DROP bar") == "ERR missing"
 
-    revised = slope().with_depth(130, 5, 3)
+    revised = with_depth(slope(), 130, 5, 3)
     revised_need = begin("new", revised)
     expect play_round("old", slope(), need) == "ERR missing"
     expect finish("new", revised, revised_need) == "DONE"
@@ -321,9 +274,6 @@ test "a stranger learns nothing of the surveys or the tokens, and can't drop any
 
 // ## Questions
 
-// Returns the words for the cells of a row, from the left edge.
-fn along_row(y: Int, width: Size) -> Text { List.filled_by(width, x => "{x},{y}").join(" ") }
-
 test "the overview alone can show a route or a barrier" {
   with_server(() => {
     need = announce("launch", slope().header("bar"))
@@ -353,7 +303,7 @@ test "a square that was contradicted proves nothing until its cells arrive" {
     need = begin("launch", slope())
     sign_in_staff("ann")
     expect send("ann", "ASK bar 100 0,5 191,5") == "OPEN {along_row(5, 192)}"
-    _ = play_round("launch", slope().with_depth(130, 5, 3), need)
+    _ = play_round("launch", with_depth(slope(), 130, 5, 3), need)
     expect send("ann", "ASK bar 100 0,5 191,5") == "UNDECIDED"
 
     expect finish("again", slope(), announce("again", slope().header("bar"))) == "DONE"
@@ -409,30 +359,6 @@ test "a question has to be about cells of a survey" {
 
 // ## Steering
 
-// Deep water with a bar across it at x = 100, which has a gap at y = 20 that's 30 deep. The
-// shallowest water is an unrelated bank in the top right corner.
-fn bar_with_gap() -> Seabed {
-  Seabed.filled_by(256, 64, (x, y) => {
-    if x > 250 and y < 5 {
-      1
-    } else if x != 100 {
-      i32(50 + (x + y) % 3)
-    } else if y == 20 {
-      30
-    } else {
-      10
-    }
-  })
-}
-
-// Signs in staff, and has them ask a question before the overview. Returns the request after it.
-fn begin_with_question(seabed: Seabed, ask: Str) -> Text {
-  need = announce("launch", seabed.header("bar"))
-  sign_in_staff("ann")
-  expect send("ann", ask) == "UNDECIDED"
-  play_round("launch", seabed, need)
-}
-
 test "a question is settled by the squares along the bar, and then the rest is collected" {
   with_server(() => {
     (required, expected) = each(
@@ -481,7 +407,7 @@ test "a question still steers the upload after a restart" {
 test "refused quarters don't hold up the rest, and only the square's cells can clear it" {
   with_server(() => {
     need = begin_with_question(bar_with_gap(), "ASK bar 30 0,20 180,20")
-    expect play_round("launch", bar_with_gap().with_depth(100, 3, 9), need)
+    expect play_round("launch", with_depth(bar_with_gap(), 100, 3, 9), need)
       == "REFUSED 64,0,64,64\nNEED cells:192,0,64,64"
     expect announce("again", bar_with_gap().header("bar")) == "NEED cells:64,0,64,64"
   })
@@ -491,7 +417,7 @@ test "a question that waited on a refused square steers again once the dispute i
   with_server(() => {
     ask = "ASK bar 30 0,20 180,20"
     need = begin_with_question(bar_with_gap(), ask)
-    expect play_round("launch", bar_with_gap().with_depth(100, 3, 9), need)
+    expect play_round("launch", with_depth(bar_with_gap(), 100, 3, 9), need)
       == "REFUSED 64,0,64,64\nNEED cells:192,0,64,64"
 
     expect send("ann", "DROP bar") == "OK"
@@ -586,12 +512,6 @@ test "several staff can take the places of settled questions at once" {
 
 // ## Watching
 
-// Returns what has been sent to a connection a second from now.
-fn news(connection: Str) -> Text {
-  wait(1s)
-  write_bytes(connection, "", 100ms).bytes().utf8_lossy().trim_end()
-}
-
 test "a watcher hears of the route early, and then that the grid is complete" {
   with_server(() => {
     var need = begin_with_question(bar_with_gap(), "WATCH bar 30 0,20 180,20")
@@ -610,7 +530,7 @@ test "a watcher is told when a contradiction takes a route away" {
   with_server(() => {
     need = begin_with_question(slope(), "WATCH bar 100 0,5 191,5")
     expect news("ann") == "OPEN {along_row(5, 192)}"
-    _ = play_round("launch", slope().with_depth(130, 5, 3), need)
+    _ = play_round("launch", with_depth(slope(), 130, 5, 3), need)
     expect news("ann") == "UNDECIDED"
 
     _ = play_round("again", slope(), announce("again", slope().header("bar")))
@@ -625,7 +545,7 @@ test "a watcher is told that a route is gone, even if there's no room for the qu
     sign_in_staff("bo")
     for y in 0..64 { expect send("bo", "ASK bar 209 0,0 191,{y}") == "UNDECIDED" }
 
-    _ = play_round("launch", slope().with_depth(130, 5, 3), need)
+    _ = play_round("launch", with_depth(slope(), 130, 5, 3), need)
     expect news("ann") == "UNDECIDED\nERR full"
     expect send("ann", "WATCH bar 100 0,5 191,5") == "ERR full"
   })
@@ -636,7 +556,7 @@ test "a watcher is told that a route is gone, even if the question can't be save
     need = begin("launch", slope())
     sign_in_staff("ann")
     expect send("ann", "WATCH bar 100 0,5 191,5") == "OPEN {along_row(5, 192)}"
-    _ = play_round("launch", slope().with_depth(130, 5, 3), need)
+    _ = play_round("launch", with_depth(slope(), 130, 5, 3), need)
     set_disk_fault(:full)
     expect news("ann") == "UNDECIDED\nERR down"
   })
@@ -746,21 +666,18 @@ fn gut() -> Seabed {
   Seabed.filled_by(15, 9, (x, y) => if x == 7 and not (3 <= y <= 5) { 20 } else { 100 })
 }
 
-fn gap() -> Seabed { Seabed.filled_by(9, 9, (_, _) => 100).with_depth(6, 6, none) }
+fn gap() -> Seabed {
+  Seabed.filled_by(9, 9, (x, y) => if (x, y) == (6, 6) { none } else { 100 })
+}
 
 // There's a rock just inside the last large square, and a shallower one in the square beside that.
 fn rock() -> Seabed {
-  Seabed.filled_by(128, 128, (_, _) => 100).with_depth(100, 66, 20).with_depth(5, 120, 5)
+  flat = Seabed.filled_by(128, 128, (_, _) => 100)
+  with_depth(with_depth(flat, 100, 66, 20), 5, 120, 5)
 }
 
 // The route that stops just short of the rock's square.
 fn toward_rock() -> Text { "OPEN {List.filled_by(53, i => "100,{10 + i}").join(" ")}" }
-
-// Uploads all of a seabed, and signs in staff.
-fn upload_whole(seabed: Seabed) {
-  expect finish("launch", seabed, begin("launch", seabed)) == "DONE"
-  sign_in_staff("ann")
-}
 
 test "a gap of three cells lets beam 3 through, and is a barrier to beam 4" {
   with_server(() => {
@@ -855,7 +772,7 @@ test "a dispute under the ship withdraws its route, and not a narrower ship's" {
     }
 
     expect play_round("launch", rock(), need) == "NEED cells:64,64,64,64"
-    expect play_round("launch", rock().with_depth(100, 66, 3), "NEED cells:64,64,64,64")
+    expect play_round("launch", with_depth(rock(), 100, 66, 3), "NEED cells:64,64,64,64")
       == "REFUSED 64,64,64,64\nERR disputed"
     expect [news("ann"), news("bo")] == ["UNDECIDED", ""]
 
@@ -933,7 +850,7 @@ test "WIDEST has the errors of an ASK with no beam, but needs no place for its q
 // The cells of the rock's square change both numbers at once.
 test "each WIDEST describes one moment, while several staff ask and pieces arrive" {
   with_server(() => {
-    seabed = Seabed.filled_by(68, 7, (_, _) => 100).with_depth(65, 3, 20)
+    seabed = with_depth(Seabed.filled_by(68, 7, (_, _) => 100), 65, 3, 20)
     need = begin("launch", seabed)
     for i in 0..3 { sign_in_staff("ann-{i}") }
 
@@ -957,19 +874,8 @@ test "each WIDEST describes one moment, while several staff ask and pieces arriv
 
 // ## Renaming
 
-fn december() -> Seabed { Seabed.parse("90 31 80\n92 55 ?\n") }
-
-fn january() -> Seabed { Seabed.parse("90 60 80\n92 55 ?\n") }
-
 const december_grid = "GRID 3 2\n90 31 80\n92 55 ?"
 const january_grid = "GRID 3 2\n90 60 80\n92 55 ?"
-
-// Uploads all of a new survey.
-fn upload_as(name: Str, seabed: Seabed) {
-  expect announce("launch", seabed.header(name)) == "NEED overview"
-  expect finish("launch", seabed, "NEED overview") == "DONE"
-  close("launch")
-}
 
 // Leaves December's grid as harbor-dec and January's as harbor, and signs in staff.
 fn keep_both_months() {
@@ -1089,7 +995,7 @@ test "a survey can only be renamed once it's finished, and until then its launch
 test "an unfinished survey keeps its name, with its questions and disputes" {
   with_server(() => {
     need = begin_with_question(bar_with_gap(), "ASK bar 30 0,20 180,20")
-    expect play_round("launch", bar_with_gap().with_depth(100, 3, 9), need)
+    expect play_round("launch", with_depth(bar_with_gap(), 100, 3, 9), need)
       == "REFUSED 64,0,64,64\nNEED cells:192,0,64,64"
     expect send("ann", "RENAME bar dec") == "ERR incomplete"
 
@@ -1266,7 +1172,7 @@ test "staff's reply doesn't wait for the slow command behind it" {
 test "a launch's OK, NEED and REFUSED don't wait for the lines behind them" {
   with_server(() => {
     seabed = Seabed.filled_by(128, 1, (x, _) => i32(5 + x % 2))
-    pieces = seabed.with_depth(0, 0, 1).reply("NEED cells:0,0,64,1 cells:64,0,64,1") else ""
+    pieces = with_depth(seabed, 0, 0, 1).reply("NEED cells:0,0,64,1 cells:64,0,64,1") else ""
     lines = [
       "LAUNCH {launch_token}",
       seabed.header("bar"),
@@ -1283,11 +1189,6 @@ test "a launch's OK, NEED and REFUSED don't wait for the lines behind them" {
 }
 
 // ## Races and failures
-
-// Two large squares, with a shoal in the second that a question has to look into.
-fn small_bar() -> Seabed {
-  Seabed.filled_by(104, 2, (x, y) => if x == 70 and y == 0 { 1 } else { i32(20 + x % 2) })
-}
 
 test "a piece that's cut off by the link isn't taken for a whole one" {
   with_server(() => {
@@ -1342,7 +1243,7 @@ test "a contradiction is refused, even if another connection has since split its
     expect (stale_need, need) == ("NEED cells:128,0,64,64", "NEED quarters:128,0,64,64")
     _ = play_round("new", slope(), need)
 
-    expect play_round("old", slope().with_depth(130, 5, 3), stale_need).lines().first()
+    expect play_round("old", with_depth(slope(), 130, 5, 3), stale_need).lines().first()
       == "REFUSED 128,0,64,64"
     expect send("ann", "ASK bar 100 0,5 130,5") == "UNDECIDED"
     expect finish("again", slope(), announce("again", slope().header("bar"))) == "DONE"
@@ -1374,7 +1275,7 @@ test "a survey that's dropped and announced again between two rounds restarts at
 
 test "a square that was refused before its survey was dropped is requested again" {
   with_server(() => {
-    _ = play_round("old", slope().with_depth(130, 5, 3), begin("old", slope()))
+    _ = play_round("old", with_depth(slope(), 130, 5, 3), begin("old", slope()))
     sign_in_staff("ann")
     expect send("ann", "DROP bar") == "OK"
     expect announce("new", slope().header("bar")) == "NEED overview"
@@ -1397,7 +1298,7 @@ fn settle_and_reopen(pause: Duration) -> (Text, Text) {
 
   set_disk_fault(:slow(1s))
   _ = write_bytes("new", "{seabed.reply(need) else ""}\n", 100ms)
-  _ = write_bytes("old", "{seabed.with_depth(9, 0, 1).piece("cells:0,0,64,1") else ""}\n", 100ms)
+  _ = write_bytes("old", "{with_depth(seabed, 9, 0, 1).piece("cells:0,0,64,1") else ""}\n", 100ms)
   wait(pause)
   answer = send("ann", ask)
   set_disk_fault(:ok)
@@ -1520,7 +1421,7 @@ test "when several staff rename at once, each name goes to one survey and none i
 // after another grid has taken the name.
 test "a question about a survey that's being renamed isn't saved in the one that takes its name" {
   with_server(() => {
-    other = bar_with_gap().with_depth(0, 0, 60)
+    other = with_depth(bar_with_gap(), 0, 0, 60)
     expect announce("old", bar_with_gap().header("bar")) == "NEED overview"
     var need = play_round("old", bar_with_gap(), "NEED overview")
     while need != "NEED cells:128,0,64,64" { need = play_round("old", bar_with_gap(), need) }
@@ -1651,7 +1552,7 @@ fn Upload.false_piece(edit self, request: Str) -> Text {
   others = (@levels.map(level => some(level)) + [none]).filter(
     other => other != @model.seabed.depth_at(x, y)
   )
-  wrong = @model.seabed.with_depth(x, y, others[@rng.below(others.size)])
+  wrong = with_depth(@model.seabed, x, y, others[@rng.below(others.size)])
   wrong.piece(request) else panic("not a request: {request}")
 }
 

@@ -9,7 +9,7 @@ import ./launch/seabed { Seabed }
 import ./model { Ask, Model }
 import ./scenes/helpers {
   along_row, announce, begin, begin_with_question, expect_grid, finish, launch_token, news,
-  play_round, send, sign_in_staff, staff_token, upload_as, upload_whole, with_server,
+  play_round, resume, send, sign_in_launch, sign_in_staff, staff_token, upload_whole, with_server,
 }
 import ./scenes/seabeds { bar_with_gap, december, january, slope, small_bar, with_depth }
 
@@ -32,15 +32,12 @@ test "a token only works for its own role, and nothing runs without one" {
 const token_a = "0123456789abcdef0123456789abcdef"
 const token_b = "fedcba9876543210fedcba9876543210"
 
-// Starts the server with these variables. `scenario` gets what it logged if it refused them.
-fn with_tokens(launches: Str, staff: Str, scenario: fn(Text?)) {
-  variables = ["LAUNCH_TOKENS={launches}", "STAFF_TOKENS={staff}"]
-  scenarios.run(main, autostart: false, settings: [variables[0], variables[1]], () => {
-    server = start_command("--listen 127.0.0.1:8090")
-    code = server.wait_for_exit(1s) else return scenario(none)
-    expect code == 2 and server.stdout() == ""
-    scenario(server.stderr())
-  })
+// Starts the server. Returns what it logged if it refused its settings.
+fn try_to_start() -> Text? {
+  server = start_command("--listen 127.0.0.1:8090")
+  code = try server.wait_for_exit(1s)
+  expect code == 2 and server.stdout() == ""
+  server.stderr()
 }
 
 test "the server doesn't start with a token that's shared, too long or has a space" {
@@ -56,7 +53,8 @@ test "the server doesn't start with a token that's shared, too long or has a spa
     ("petrel:{spaced}", "ann:{token_b}", "LAUNCH_TOKENS: a token has a space"),
     ("petrel:{token_b}", "ann:{spaced}", "STAFF_TOKENS: a token has a space"),
   )
-  with_tokens(launches, staff, refusal => {
+  with_server(launches, staff, autostart: false, () => {
+    refusal = try_to_start()
     expect refusal is some(message) and message.contains(problem)
     expect refusal is some(message)
       and not message.contains(token_a)
@@ -65,8 +63,8 @@ test "the server doesn't start with a token that's shared, too long or has a spa
 }
 
 test "the server starts with separate tokens, and a launch's isn't staff's" {
-  with_tokens("petrel:{token_a}", "ann:{token_b}", refusal => {
-    expect refusal is none and send("petrel", "STAFF {token_a}") == "ERR denied"
+  with_server("petrel:{token_a}", "ann:{token_b}", autostart: false, () => {
+    expect try_to_start() is none and send("petrel", "STAFF {token_a}") == "ERR denied"
   })
 }
 
@@ -100,8 +98,8 @@ test "the server starts just when each token signs in, and only for its own role
 ) {
   launches = variable_of(tokens.filter(it => not it.is_staff), is_json)
   staff = variable_of(tokens.filter(it => it.is_staff), is_json)
-  with_tokens(launches, staff, refusal => {
-    if refusal is some(message) {
+  with_server(launches, staff, autostart: false, () => {
+    if try_to_start() is some(message) {
       expect message.contains("_TOKENS") and not message.contains(token_a)
       expect Set.of(tokens.map(it => it.text())).size < tokens.size
         or tokens.any(it => it.text().has(' ') or it.greeting(it.is_staff).size > 256)
@@ -207,7 +205,7 @@ test "a malformed piece ends the connection, and changes nothing" {
     seabed = Seabed.parse("4 5 6\n")
     expect begin("launch", seabed) == "NEED cells:0,0,3,1"
     expect send("launch", each("4 5", "4 5 6 7", "4 5.0 6", "4 5 4294967302", "")) == "ERR bad"
-    expect finish("again", seabed, announce("again", seabed.header("bar"))) == "DONE"
+    expect resume("again", seabed) == "DONE"
   })
 }
 
@@ -306,7 +304,7 @@ test "a square that was contradicted proves nothing until its cells arrive" {
     _ = play_round("launch", with_depth(slope(), 130, 5, 3), need)
     expect send("ann", "ASK bar 100 0,5 191,5") == "UNDECIDED"
 
-    expect finish("again", slope(), announce("again", slope().header("bar"))) == "DONE"
+    expect resume("again", slope()) == "DONE"
     expect send("ann", "ASK bar 100 0,5 191,5") == "OPEN {along_row(5, 192)}"
   })
 }
@@ -597,7 +595,7 @@ test "a watcher loses a false route when its survey is dropped and at once annou
     _ = send("launch", overview.replace("2..9", "8..9"))
     sign_in_staff("ann")
     sign_in_staff("bo")
-    expect send("again", "LAUNCH {launch_token}") == "OK"
+    sign_in_launch("again")
 
     expect send("ann", "WATCH bar 8 0,0 2,0") == "OPEN 0,0 1,0 2,0"
     expect send("bo", "DROP bar") == "OK"
@@ -682,6 +680,7 @@ fn toward_rock() -> Text { "OPEN {List.filled_by(53, i => "100,{10 + i}").join("
 test "a gap of three cells lets beam 3 through, and is a barrier to beam 4" {
   with_server(() => {
     upload_whole(gut())
+    sign_in_staff("ann")
     for beam in [" 3", " 2", " 1", ""] {
       expect send("ann", "ASK bar 50 3,4 11,4{beam}")
         == "OPEN 3,4 4,4 5,4 6,4 7,4 8,4 9,4 10,4 11,4"
@@ -695,6 +694,7 @@ test "a gap of three cells lets beam 3 through, and is a barrier to beam 4" {
 test "a wide ship goes through the middle of a gap, and has to stay in the grid" {
   with_server(() => {
     upload_whole(gut())
+    sign_in_staff("ann")
     expect send("ann", "ASK bar 50 3,3 11,3") == "OPEN 3,3 4,3 5,3 6,3 7,3 8,3 9,3 10,3 11,3"
     detour = send("ann", "ASK bar 50 3,3 11,3 3")
     expect detour.starts_with("OPEN ")
@@ -715,6 +715,7 @@ test "a wide ship goes through the middle of a gap, and has to stay in the grid"
 test "a beam is one whole number from 1 to 255" {
   with_server(() => {
     upload_whole(gut())
+    sign_in_staff("ann")
     beam = each("0", "256", "2.5", "-1", "wide", "3 3", "18446744073709551619")
     expect send("ann", "{each("ASK", "WATCH")} bar 50 3,4 11,4 {beam}") == "ERR bad"
   })
@@ -723,6 +724,7 @@ test "a beam is one whole number from 1 to 255" {
 test "a ship is round, and is never over an unsurveyed cell" {
   with_server(() => {
     upload_whole(gap())
+    sign_in_staff("ann")
     expect send("ann", "ASK bar 50 4,4 4,4 4") == "OPEN 4,4"
     expect send("ann", "ASK bar 50 4,4 4,4 5") == "BARRIER 6,6"
   })
@@ -745,6 +747,7 @@ test "a saved question keeps its beam, and steers to a square that its center ne
   with_server(() => {
     ask = "ASK bar 50 100,10 100,62 7"
     upload_whole(rock())
+    sign_in_staff("ann")
     expect send("ann", "DROP bar") == "OK"
     expect announce("second", rock().header("bar")) == "NEED overview"
     expect send("ann", ask) == "UNDECIDED"
@@ -776,7 +779,7 @@ test "a dispute under the ship withdraws its route, and not a narrower ship's" {
       == "REFUSED 64,64,64,64\nERR disputed"
     expect [news("ann"), news("bo")] == ["UNDECIDED", ""]
 
-    expect finish("again", rock(), announce("again", rock().header("bar"))) == "DONE"
+    expect resume("again", rock()) == "DONE"
     expect [news("ann"), news("bo")] == ["{toward_rock()}\nCOMPLETE", "COMPLETE"]
   })
 }
@@ -804,6 +807,7 @@ test "the widest ship is the one that fits the gap, or that misses the unsurveye
       (gap(), "50 4,4 4,4", "WIDEST 4 4"),
     )
     upload_whole(seabed)
+    sign_in_staff("ann")
     expect send("ann", "WIDEST bar {question}") == expected
   })
 }
@@ -827,6 +831,7 @@ test "the proven and possible beams meet as the upload goes on, which WIDEST doe
 test "WIDEST stops at 255" {
   with_server(() => {
     upload_whole(Seabed.filled_by(260, 260, (_, _) => 100))
+    sign_in_staff("ann")
     expect send("ann", "WIDEST bar 50 130,130 129,130") == "WIDEST 255 255"
     expect send("ann", "WIDEST bar 50 130,130 126,130") == "WIDEST 253 253"
   })
@@ -874,31 +879,28 @@ test "each WIDEST describes one moment, while several staff ask and pieces arriv
 
 // ## Renaming
 
-const december_grid = "GRID 3 2\n90 31 80\n92 55 ?"
-const january_grid = "GRID 3 2\n90 60 80\n92 55 ?"
-
 // Leaves December's grid as harbor-dec and January's as harbor, and signs in staff.
 fn keep_both_months() {
-  upload_as("harbor", december())
+  upload_whole(december(), "harbor")
   sign_in_staff("ann")
   expect send("ann", "RENAME harbor harbor-dec") == "OK"
-  upload_as("harbor", january())
+  upload_whole(january(), "harbor")
 }
 
 fn expect_both_months(connection: Str) {
   expect send(connection, "SURVEYS") == "SURVEYS 2\nharbor 3 2 6\nharbor-dec 3 2 6"
-  expect send(connection, "GRID harbor-dec") == december_grid
-  expect send(connection, "GRID harbor") == january_grid
+  expect_grid(connection, december(), "harbor-dec")
+  expect_grid(connection, january(), "harbor")
 }
 
 test "a renamed survey is only known by its new name" {
   with_server(() => {
-    upload_as("harbor", december())
+    upload_whole(december(), "harbor")
     expect announce("early", "UPLOAD harbor 3 2 1bd8448e7f0dde11") == "ERR exists"
     sign_in_staff("ann")
     expect send("ann", "RENAME harbor harbor-dec") == "OK"
     expect send("ann", "SURVEYS") == "SURVEYS 1\nharbor-dec 3 2 6"
-    expect send("ann", "GRID harbor-dec") == december_grid
+    expect_grid("ann", december(), "harbor-dec")
     expect send("ann", "GRID harbor") == "ERR missing"
   })
 }
@@ -913,7 +915,7 @@ test "the old name is free for another grid, and each survey gives its own answe
     expect send("ann", "WATCH harbor-dec 50 0,0 2,0") == "BARRIER 1,0 2,1\nCOMPLETE"
 
     expect send("ann", "DROP harbor-dec") == "OK"
-    expect send("ann", "GRID harbor") == january_grid
+    expect_grid("ann", january(), "harbor")
   })
 }
 
@@ -955,7 +957,7 @@ test "a rename that got OK outlasts a crash, and the survey takes its new name's
 
     sign_in_staff("bo")
     expect send("bo", "SURVEYS") == "SURVEYS 2\ndec 3 2 6\nharbor 3 2 6"
-    expect send("bo", "GRID dec") == december_grid
+    expect_grid("bo", december(), "dec")
     expect announce("again", "UPLOAD dec 3 2 7db2fbd5b40ea2f5") == "DONE"
   })
 }
@@ -963,7 +965,7 @@ test "a rename that got OK outlasts a crash, and the survey takes its new name's
 test "a rename needs no spare place and frees none, and never replaces even the same grid" {
   with_server(() => {
     keep_both_months()
-    for i in 1..=30 { upload_as("s{i}", december()) }
+    for i in 1..=30 { upload_whole(december(), "s{i}") }
 
     expect send("ann", "RENAME s1 s2") == "ERR exists"
     expect send("ann", "RENAME s1 spare") == "OK"
@@ -974,7 +976,7 @@ test "a rename needs no spare place and frees none, and never replaces even the 
 
 test "a survey can only be renamed once it's finished, and until then its launch and watcher go on" {
   with_server(() => {
-    upload_as("lock-dec", january())
+    upload_whole(january(), "lock-dec")
     expect announce("launch", "UPLOAD harbor 3 2 7db2fbd5b40ea2f5") == "NEED overview"
     sign_in_staff("ann")
     sign_in_staff("bo")
@@ -1009,7 +1011,7 @@ test "an unfinished survey keeps its name, with its questions and disputes" {
 // The survey is finished and renamed in the pause after the watcher's search.
 test "a launch or a watcher of a renamed survey never reaches another grid that takes its name" {
   with_server(() => {
-    upload_as("jan", january())
+    upload_whole(january(), "jan")
     expect begin("old", december()) == "NEED cells:0,0,3,2"
     expect announce("new", december().header("bar")) == "NEED cells:0,0,3,2"
     sign_in_staff("ann")
@@ -1021,14 +1023,14 @@ test "a launch or a watcher of a renamed survey never reaches another grid that 
     expect news("bo") == "ERR missing"
     expect send("old", "90 31 80 92 55 ?") == "ERR missing"
     expect send("ann", "SURVEYS") == "SURVEYS 2\nbar 3 2 6\ndec 3 2 6"
-    expect send("ann", "GRID bar") == january_grid
+    expect_grid("ann", january(), "bar")
   })
 }
 
 test "a launch that missed its DONE before a rename starts a new survey under the old name" {
   with_server(() => {
     need = begin("old", slope())
-    expect finish("other", slope(), announce("other", slope().header("bar"))) == "DONE"
+    expect resume("other", slope()) == "DONE"
     sign_in_staff("ann")
     expect send("ann", "RENAME bar dec") == "OK"
     expect announce("new", slope().header("bar")) == "NEED overview"
@@ -1199,7 +1201,7 @@ test "a piece that's cut off by the link isn't taken for a whole one" {
 
     sign_in_staff("ann")
     expect send("ann", "ASK bar 4 0,0 2,0") == "OPEN 0,0 1,0 2,0"
-    expect finish("again", seabed, announce("again", seabed.header("bar"))) == "DONE"
+    expect resume("again", seabed) == "DONE"
     expect_grid("ann", seabed)
   })
 }
@@ -1227,7 +1229,7 @@ test "a late piece from an old connection can't undo the cells that have arrived
   with_server(() => {
     stale_need = begin_with_question(small_bar(), "ASK bar 20 69,0 71,0")
     expect stale_need == "NEED quarters:64,0,40,2"
-    expect finish("new", small_bar(), announce("new", small_bar().header("bar"))) == "DONE"
+    expect resume("new", small_bar()) == "DONE"
 
     expect play_round("launch", small_bar(), stale_need) == "DONE"
     expect_grid("ann", small_bar())
@@ -1246,7 +1248,7 @@ test "a contradiction is refused, even if another connection has since split its
     expect play_round("old", with_depth(slope(), 130, 5, 3), stale_need).lines().first()
       == "REFUSED 128,0,64,64"
     expect send("ann", "ASK bar 100 0,5 130,5") == "UNDECIDED"
-    expect finish("again", slope(), announce("again", slope().header("bar"))) == "DONE"
+    expect resume("again", slope()) == "DONE"
     expect_grid("ann", slope())
   })
 }
@@ -1256,7 +1258,7 @@ test "a survey that's dropped and announced again between two rounds restarts at
   with_server(() => {
     need = announce("old", small_bar().header("bar"))
     sign_in_staff("ann")
-    expect send("new", "LAUNCH {launch_token}") == "OK"
+    sign_in_launch("new")
     expect send("ann", "ASK bar 1 0,0 1,0") == "UNDECIDED"
     if each(true, false) { expect send("ann", "ASK bar 20 69,0 71,0") == "UNDECIDED" }
 
@@ -1365,8 +1367,8 @@ test "whatever fails, a confirmed piece is kept and the upload can be finished" 
 test "whatever fails, a survey has one of its two names, and staff aren't told the wrong one" {
   set_time_limit(120s)
   with_server(() => {
-    upload_as("harbor", january())
-    upload_as("old", small_bar())
+    upload_whole(january(), "harbor")
+    upload_whole(small_bar(), "old")
     sign_in_staff("ann")
     reply = simulate(() => send("ann", "RENAME old new"))
     if each(true, false) { kill() } else { power_loss() }
@@ -1378,7 +1380,7 @@ test "whatever fails, a survey has one of its two names, and staff aren't told t
     expect listing == "SURVEYS 2\nharbor 3 2 6\n{name} 104 2 208"
     expect reply is "" or reply == if name == "new" { "OK" } else { "ERR down" }
     expect_grid("bo", small_bar(), name)
-    expect send("bo", "GRID harbor") == january_grid
+    expect_grid("bo", january(), "harbor")
   })
 }
 
@@ -1412,8 +1414,8 @@ test "when several staff rename at once, each name goes to one survey and none i
     }
 
     expect send("ann", "SURVEYS").starts_with("SURVEYS 2\n")
-    expect send("ann", "GRID {december_name}") == december_grid
-    expect send("ann", "GRID {january_name}") == january_grid
+    expect_grid("ann", december(), december_name)
+    expect_grid("ann", january(), january_name)
   })
 }
 
@@ -1426,7 +1428,7 @@ test "a question about a survey that's being renamed isn't saved in the one that
     var need = play_round("old", bar_with_gap(), "NEED overview")
     while need != "NEED cells:128,0,64,64" { need = play_round("old", bar_with_gap(), need) }
 
-    expect send("other", "LAUNCH {launch_token}") == "OK"
+    sign_in_launch("other")
     for name in ["ann", "bo"] { sign_in_staff(name) }
 
     set_disk_fault(:slow(1s))
@@ -1448,7 +1450,7 @@ test "a question that's settled in one survey isn't forgotten in the next to hav
   with_server(() => {
     ask = "ASK bar 350 0,0 1,1"
     need = play_round("old", slope(), play_round("old", slope(), begin("old", slope())))
-    expect send("new", "LAUNCH {launch_token}") == "OK"
+    sign_in_launch("new")
     for name in ["ann", "bo", "cy"] { sign_in_staff(name) }
 
     set_disk_fault(:slow(1s))

@@ -7,9 +7,16 @@ import ../main
 pub const launch_token = "the-launch-s-own-token"
 pub const staff_token = "the-harbor-office-s-token"
 
-pub fn with_server(scenario: fn()) {
-  tokens = ["LAUNCH_TOKENS=petrel:{launch_token}", "STAFF_TOKENS=ann:{staff_token}"]
-  scenarios.run(main.main, settings: ["--listen", "127.0.0.1:8090", tokens[0], tokens[1]], scenario)
+// `launches` and `staff` are the server's two variables of tokens.
+pub fn with_server(
+  launches: Str = "petrel:{launch_token}",
+  staff: Str = "ann:{staff_token}",
+  autostart: Bool = true,
+  scenario: fn(),
+) {
+  tokens = ["LAUNCH_TOKENS={launches}", "STAFF_TOKENS={staff}"]
+  settings = ["--listen", "127.0.0.1:8090", tokens[0], tokens[1]]
+  scenarios.run(main.main, autostart, settings, scenario)
 }
 
 // ## Any connection
@@ -27,9 +34,11 @@ pub fn news(connection: Str) -> Text {
 
 // ## Launches
 
+pub fn sign_in_launch(connection: Str) { expect send(connection, "LAUNCH {launch_token}") == "OK" }
+
 // Signs in as a launch, and sends a header.
 pub fn announce(connection: Str, header: Str) -> Text {
-  expect send(connection, "LAUNCH {launch_token}") == "OK"
+  sign_in_launch(connection)
   send(connection, header)
 }
 
@@ -51,14 +60,13 @@ pub fn begin(connection: Str, seabed: Seabed) -> Text {
   play_round(connection, seabed, announce(connection, seabed.header("bar")))
 }
 
-// Uploads all of a seabed, and signs in staff.
-pub fn upload_whole(seabed: Seabed) {
-  expect finish("launch", seabed, begin("launch", seabed)) == "DONE"
-  sign_in_staff("ann")
+// Connects again, and answers requests until they stop. Returns the server's last words.
+pub fn resume(connection: Str, seabed: Seabed) -> Text {
+  finish(connection, seabed, announce(connection, seabed.header("bar")))
 }
 
 // Uploads all of a new survey.
-pub fn upload_as(name: Str, seabed: Seabed) {
+pub fn upload_whole(seabed: Seabed, name: Str = "bar") {
   expect announce("launch", seabed.header(name)) == "NEED overview"
   expect finish("launch", seabed, "NEED overview") == "DONE"
   close("launch")

@@ -8,10 +8,11 @@ import server/scenarios {
 import ./launch/seabed { Seabed }
 import ./model { Ask, Model }
 import ./scenes/helpers {
-  along_row, announce, begin, begin_with_question, expect_grid, finish, launch_token, news,
-  play_round, resume, send, sign_in_launch, sign_in_staff, staff_token, upload_whole, with_server,
+  along_row, announce, begin, begin_with_overview, begin_with_question, expect_grid, finish,
+  launch_token, news, overview_of, overview_with_span, play_round, resume, send, sign_in_launch,
+  sign_in_staff, staff_token, swapped_overview, upload_whole, with_server,
 }
-import ./scenes/seabeds { bar_with_gap, december, january, slope, small_bar, with_depth }
+import ./scenes/seabeds { bar_with_gap, december, january, one_shoal, slope, small_bar, with_depth }
 
 with scenarios
 
@@ -309,12 +310,10 @@ test "a square that was contradicted proves nothing until its cells arrive" {
   })
 }
 
-// The checksum doesn't cover a summary's extremes, so only a finer piece can show them to be wrong.
 test "a summary that hides a shoal loses its route, and its upload never finishes" {
   with_server(() => {
-    seabed = Seabed.parse("8 2 9\n")
-    overview = seabed.reply(announce("launch", seabed.header("bar"))) else ""
-    need = send("launch", overview.replace("2..9", "8..9"))
+    seabed = one_shoal()
+    need = begin_with_overview("launch", seabed, overview_with_span(seabed, "8..9"))
     sign_in_staff("ann")
     expect send("ann", "ASK bar 8 0,0 2,0") == "OPEN 0,0 1,0 2,0"
 
@@ -326,12 +325,10 @@ test "a summary that hides a shoal loses its route, and its upload never finishe
   })
 }
 
-// A sum doesn't depend on its order, so only the cells can show that summaries were swapped.
 test "swapped summaries lose their route, and their upload never finishes" {
   with_server(() => {
     seabed = Seabed.filled_by(128, 1, (x, _) => i32(1 + x / 64 * 7 + x % 2))
-    overview = seabed.reply(announce("launch", seabed.header("bar"))) else ""
-    need = send("launch", overview.words().list().reversed().join(" "))
+    need = begin_with_overview("launch", seabed, swapped_overview(seabed))
     sign_in_staff("ann")
     expect send("ann", "ASK bar 8 0,0 1,0") == "OPEN 0,0 1,0"
 
@@ -590,9 +587,8 @@ test "a watch ends at the next command, or when its survey is dropped" {
 // Each `send` takes 100 ms, so two of them fit in the pause after a watcher's search.
 test "a watcher loses a false route when its survey is dropped and at once announced again" {
   with_server(() => {
-    seabed = Seabed.parse("8 2 9\n")
-    overview = seabed.reply(announce("launch", seabed.header("bar"))) else ""
-    _ = send("launch", overview.replace("2..9", "8..9"))
+    seabed = one_shoal()
+    _ = begin_with_overview("launch", seabed, overview_with_span(seabed, "8..9"))
     sign_in_staff("ann")
     sign_in_staff("bo")
     sign_in_launch("again")
@@ -604,8 +600,8 @@ test "a watcher loses a false route when its survey is dropped and at once annou
   })
 }
 
-// Each state that the survey of "8 2 9" can be in: what has been sent, and what a watcher should
-// then hear of a route that's 8 deep.
+// Each state that the survey of `one_shoal` can be in: what has been sent, and what a watcher
+// should then hear of a route that's 8 deep.
 table Stage  | span: Str | has_cells: Bool | answer: Str {
   announced  | ""        | false           | "UNDECIDED"
   summarized | "2..9"    | false           | "UNDECIDED"
@@ -617,12 +613,9 @@ table Stage  | span: Str | has_cells: Bool | answer: Str {
 
 // Returns all of the lines that bring a new survey to this stage.
 fn Stage.upload(self) -> Text {
-  seabed = Seabed.parse("8 2 9\n")
+  seabed = one_shoal()
   var lines: List<Text> = ["LAUNCH {launch_token}", seabed.header("bar")]
-  if @span != "" {
-    lines.push((seabed.piece("overview") else "").replace("2..9", @span))
-  }
-
+  if @span != "" { lines.push(overview_with_span(seabed, @span)) }
   if @has_cells { lines.push(seabed.text()) }
   lines.join("\n")
 }
@@ -1086,13 +1079,13 @@ test "two overviews that are the same get no REFUSED" {
 test "a second overview shows up each of two summaries that were swapped" {
   with_server(() => {
     seabed = Seabed.filled_by(128, 64, (x, y) => i32((if x < 64 { 100 } else { 10 }) + (x + y) % 2))
-    overview = seabed.piece("overview") else ""
     announce_twice(seabed.header("swap"))
-    _ = send("first", overview.words().list().reversed().join(" "))
+    _ = send("first", swapped_overview(seabed))
     sign_in_staff("ann")
     expect send("ann", "ASK swap 50 70,5 75,5") == "OPEN 70,5 71,5 72,5 73,5 74,5 75,5"
 
-    expect send("second", overview) == "REFUSED 0,0,64,64\nREFUSED 64,0,64,64\nERR disputed"
+    expect send("second", overview_of(seabed))
+      == "REFUSED 0,0,64,64\nREFUSED 64,0,64,64\nERR disputed"
     expect send("ann", "ASK swap 50 70,5 75,5") == "UNDECIDED"
     expect send("ann", "RENAME swap other") == "ERR incomplete"
   })
@@ -1175,12 +1168,7 @@ test "a launch's OK, NEED and REFUSED don't wait for the lines behind them" {
   with_server(() => {
     seabed = Seabed.filled_by(128, 1, (x, _) => i32(5 + x % 2))
     pieces = with_depth(seabed, 0, 0, 1).reply("NEED cells:0,0,64,1 cells:64,0,64,1") else ""
-    lines = [
-      "LAUNCH {launch_token}",
-      seabed.header("bar"),
-      seabed.piece("overview") else "",
-      pieces,
-    ]
+    lines = ["LAUNCH {launch_token}", seabed.header("bar"), overview_of(seabed), pieces]
     expect send_on_slow_disk("launch", lines) == "OK"
 
     // Each of these follows a save.
@@ -1596,7 +1584,7 @@ fn Upload.send_false_round(edit self) {
 fn Upload.send_late_overview(edit self) {
   if @said == "NEED overview" { @send_round() }
   spare = @spares.pop() else return
-  var summaries = (@model.seabed.piece("overview") else "").words().map(word => copy word)
+  var summaries = overview_of(@model.seabed).words().map(word => copy word)
   for edit summary in summaries {
     depths = ["0..1", "0..1?"].get(@rng.below(6)) else continue
     summary = "{depths}/{summary.cut('/').1 else ""}"

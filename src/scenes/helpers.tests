@@ -72,6 +72,27 @@ pub fn upload_whole(seabed: Seabed, name: Str = "bar") {
   close("launch")
 }
 
+// ## Overviews, true and false
+
+pub fn overview_of(seabed: Seabed) -> Text { seabed.piece("overview") else panic("it has one") }
+
+// The checksum doesn't cover a summary's extremes, so this passes with any `span`, such as "8..9".
+pub fn overview_with_span(seabed: Seabed, span: Str) -> Text {
+  [summary] = overview_of(seabed).words().list() else panic("the seabed has one large square")
+  "{span}/{summary.cut('/').1 else panic("a summary has a checksum")}"
+}
+
+// A sum doesn't depend on its order, so this passes too.
+pub fn swapped_overview(seabed: Seabed) -> Text {
+  overview_of(seabed).words().list().reversed().join(" ")
+}
+
+// Announces the survey and sends this overview. Returns the next request.
+pub fn begin_with_overview(connection: Str, seabed: Seabed, overview: Str) -> Text {
+  expect announce(connection, seabed.header("bar")) == "NEED overview"
+  send(connection, overview)
+}
+
 // ## Staff
 
 pub fn sign_in_staff(connection: Str) { expect send(connection, "STAFF {staff_token}") == "OK" }

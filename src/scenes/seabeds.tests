@@ -7,6 +7,9 @@ pub fn with_depth(seabed: Seabed, x: Size, y: Size, depth: i32?) -> Seabed {
   changed
 }
 
+// One square, with a shoal between two deep cells.
+pub fn one_shoal() -> Seabed { Seabed.parse("8 2 9\n") }
+
 // Three large squares in a row, which get shallower toward the right.
 pub fn slope() -> Seabed { Seabed.filled_by(192, 64, (x, y) => i32(400 - x - y % 2)) }
 

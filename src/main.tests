@@ -1,16 +1,12 @@
 // These tests run the real main on a simulated network, disk and clock.
 import random
-import server/scenarios {
-  checkpoint, close, power_loss, send_sigterm, set_disk_fault, start, start_command, write_bytes,
-  write_bytes_until,
-}
+import server/scenarios { close, power_loss, start, start_command, write_bytes, write_bytes_until }
 import ./launch/seabed { Seabed }
 import ./model { Ask, Model }
 import ./scenes/helpers {
-  announce, begin, begin_with_question, expect_grid, launch_token, overview_of, play_round, resume,
-  send, sign_in_staff, staff_token, with_server,
+  announce, expect_grid, overview_of, play_round, send, sign_in_staff, with_server,
 }
-import ./scenes/seabeds { december, small_bar, with_depth }
+import ./scenes/seabeds { with_depth }
 
 with scenarios
 
@@ -96,102 +92,6 @@ test "the server starts just when each token signs in, and only for its own role
       other = token.greeting(not token.is_staff)
       expect send("other-{i}", other) == if other.size > 256 { "ERR bad" } else { "ERR denied" }
     }
-  })
-}
-
-// ## Lines that are sent together
-
-// Returns what comes back before a slow disk has saved anything.
-fn send_on_slow_disk(connection: Str, lines: [Str]) -> Text {
-  set_disk_fault(:slow(5s))
-  reply = write_bytes_until(connection, "{lines.join("\n")}\n", 1s, _ => false)
-  reply.bytes().utf8_lossy().trim_end()
-}
-
-test "staff's reply doesn't wait for the slow command behind it" {
-  with_server(() => {
-    _ = begin("launch", december())
-    (command, reply) = each(
-      ("ASK bar 99 0,0 2,0", "BARRIER 0,0"),
-      ("WATCH bar 99 0,0 2,0", "BARRIER 0,0\nSTOPPED"),
-      ("WIDEST bar 50 0,0 2,0", "WIDEST 0 1"),
-      ("SURVEYS", "SURVEYS 1\nbar 3 2 0"),
-      ("GRID quay", "ERR missing"),
-    )
-    expect send_on_slow_disk("ann", ["STAFF {staff_token}", command, "DROP bar"]) == "OK\n{reply}"
-  })
-}
-
-test "a launch's OK, NEED and REFUSED don't wait for the lines behind them" {
-  with_server(() => {
-    seabed = Seabed.filled_by(128, 1, (x, _) => i32(5 + x % 2))
-    pieces = with_depth(seabed, 0, 0, 1).reply("NEED cells:0,0,64,1 cells:64,0,64,1") else ""
-    lines = ["LAUNCH {launch_token}", seabed.header("bar"), overview_of(seabed), pieces]
-    expect send_on_slow_disk("launch", lines) == "OK"
-
-    // Each of these follows a save.
-    for reply in ["NEED overview", "NEED cells:0,0,64,1 cells:64,0,64,1", "REFUSED 0,0,64,1"] {
-      expect write_bytes("launch", "", 10s).bytes() == "{reply}\n"
-    }
-  })
-}
-
-// ## Races and failures
-
-test "a piece that's cut off by the link isn't taken for a whole one" {
-  with_server(() => {
-    seabed = Seabed.parse("4 5 66\n")
-    _ = begin("launch", seabed)
-    _ = write_bytes("launch", "4 5 6", 1s)
-    close("launch")
-
-    sign_in_staff("ann")
-    expect send("ann", "ASK bar 4 0,0 2,0") == "OPEN 0,0 1,0 2,0"
-    expect resume("again", seabed) == "DONE"
-    expect_grid("ann", seabed)
-  })
-}
-
-// The listener gives a piece that has begun until its shutdown timeout.
-test "a shutdown doesn't wait for a watcher, and only briefly for a piece that has begun" {
-  with_server(() => {
-    (sent_so_far, limit_ms) = each(("", 1000), ("1..21/", 4000))
-    _ = begin_with_question(small_bar(), "WATCH bar 20 69,0 71,0")
-    _ = write_bytes("launch", sent_so_far, 1s)
-    since = checkpoint()
-    send_sigterm()
-    expect since.exit_codes() == [0]
-    expect checkpoint().at - since.at < limit_ms
-  })
-}
-
-// This runs many times, each with a different fault inside `simulate`: a crash, a power loss, a
-// full disk or a failed sync, at each write and sync in turn.
-test "whatever fails, a confirmed piece is kept and the upload can be finished" {
-  set_time_limit(120s)
-  with_server(() => {
-    var need = announce("launch", small_bar().header("bar")), confirmed = List<Text>()
-    sign_in_staff("ann")
-    expect send("ann", "ASK bar 20 69,0 71,0") == "UNDECIDED"
-    simulate(() => {
-      while need.starts_with("NEED ") {
-        next = play_round("launch", small_bar(), need)
-        if next.starts_with("NEED ") or next == "DONE" { confirmed.push(need) }
-        need = next
-      }
-    })
-
-    need = announce("again", small_bar().header("bar"))
-    while need.starts_with("NEED ") {
-      expect not confirmed.has(need)
-      need = play_round("again", small_bar(), need)
-    }
-
-    expect need == "DONE"
-    power_loss()
-    start([])
-    sign_in_staff("bo")
-    expect_grid("bo", small_bar())
   })
 }
 

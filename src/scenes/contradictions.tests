@@ -106,6 +106,19 @@ test "a second overview that contradicts the first is refused, whichever is the 
   })
 }
 
+test "a second overview that contradicts a finished survey is refused, and changes nothing" {
+  with_server(() => {
+    announce_twice("UPLOAD bar 3 1 4efc30ea2fb8fb82")
+    expect send("first", "10..101/4efc30ea2fb8fb82") == "NEED cells:0,0,3,1"
+    expect send("first", "90 10 101") == "DONE"
+    expect send("second", "90..101/4efc30ea2fb8fb82") == "REFUSED 0,0,3,1\nDONE"
+
+    sign_in_staff("ann")
+    expect send("ann", "ASK bar 50 0,0 2,0") == "BARRIER 1,0"
+    expect send("ann", "GRID bar") == "GRID 3 1\n90 10 101"
+  })
+}
+
 test "two overviews that are the same get no REFUSED" {
   with_server(() => {
     announce_twice("UPLOAD bar 3 1 4efc30ea2fb8fb82")

@@ -1,9 +1,9 @@
-// Uploads that are cut off by the link, a shutdown, a crash or the disk.
-import server/scenarios { checkpoint, close, power_loss, send_sigterm, start, write_bytes }
+// Uploads that are cut off by the link, silence, a shutdown, a crash or the disk.
+import server/scenarios { checkpoint, close, power_loss, send_sigterm, start, wait, write_bytes }
 import ../launch/seabed { Seabed }
 import ./helpers {
-  announce, begin, begin_with_question, expect_grid, play_round, resume, send, sign_in_staff,
-  with_server,
+  announce, begin, begin_with_question, expect_grid, finish, news, play_round, resume, send,
+  sign_in_staff, with_server,
 }
 import ./seabeds { small_bar }
 
@@ -20,6 +20,28 @@ test "a piece that's cut off by the link isn't taken for a whole one" {
     expect send("ann", "ASK bar 4 0,0 2,0") == "OPEN 0,0 1,0 2,0"
     expect resume("again", seabed) == "DONE"
     expect_grid("ann", seabed)
+  })
+}
+
+test "a connection that's silent for five minutes is closed with no ERR, unless it's watching" {
+  with_server(() => {
+    seabed = Seabed.parse("100 10 100\n")
+    expect announce("launch", seabed.header("slow")) == "NEED overview"
+    for name in ["ann", "bo"] { sign_in_staff(name) }
+
+    expect send("ann", "WATCH slow 50 0,0 2,0") == "UNDECIDED"
+    wait(290s)
+    for silent in ["launch", "bo"] { expect not write_bytes(silent, "", 100ms).is_closed() }
+
+    wait(20s)
+    for silent in ["launch", "bo"] {
+      reply = write_bytes(silent, "", 100ms)
+      expect reply.bytes() == "" and reply.is_closed()
+    }
+
+    wait(1m)
+    expect finish("again", seabed, announce("again", seabed.header("slow"))) == "DONE"
+    expect news("ann") == "BARRIER 1,0\nCOMPLETE"
   })
 }
 

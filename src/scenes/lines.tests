@@ -1,10 +1,36 @@
 // How lines are read, and when their replies are sent.
 import server/scenarios { set_disk_fault, write_bytes, write_bytes_until }
 import ../launch/seabed { Seabed }
-import ./helpers { begin, launch_token, overview_of, staff_token, with_server }
+import ./helpers {
+  begin, launch_token, overview_of, send, sign_in_staff, staff_token, upload_whole, with_server,
+}
 import ./seabeds { december, with_depth }
 
 with scenarios
+
+test "lines may end in CRLF, and words may have any spaces and tabs between them" {
+  with_server(() => {
+    expect send("ann", "STAFF {staff_token}\r") == "OK"
+    expect send("ann", "SURVEYS\r") == "SURVEYS 0"
+    expect send("launch", "LAUNCH {launch_token}\r") == "OK"
+    expect send("launch", "UPLOAD tiny 3 2 7DB2FBD5B40EA2F5\r") == "NEED overview"
+    expect send("launch", "31..92?/7DB2FBD5B40EA2F5\r") == "NEED cells:0,0,3,2"
+    expect send("launch", "90  31\t80 92 55 ? \r") == "DONE"
+    expect send("ann", "GRID tiny\r") == "GRID 3 2\n90 31 80\n92 55 ?"
+  })
+}
+
+test "a command that's over 256 bytes, empty or in lower case ends the connection" {
+  with_server(() => {
+    upload_whole(december(), "tiny")
+    sign_in_staff("ann")
+    ask = "ASK tiny 55 0,0 1,1"
+    expect send("ann", ask.pad_end(256)) == "OPEN 0,0 0,1 1,1"
+
+    reply = write_bytes("ann", "{each<Text>(ask.pad_end(257), "", ask.lower_ascii())}\n", 10s)
+    expect reply.bytes() == "ERR bad\n" and reply.is_closed()
+  })
+}
 
 // ## Lines that are sent together
 

@@ -77,6 +77,22 @@ test "a question is settled by the squares along the bar, and then the rest is c
   })
 }
 
+test "flat quarters are filled in, and only the undecided one's cells are requested" {
+  with_server(() => {
+    edge = Seabed.filled_by(9, 9, (x, y) => if (x, y) == (8, 8) { 10 } else { 100 })
+    ask = "ASK edge 50 0,0 8,7"
+    expect announce("launch", "UPLOAD edge 9 9 38f173945168389a") == "NEED overview"
+    sign_in_staff("ann")
+    expect send("ann", ask) == "UNDECIDED"
+
+    expect play_round("launch", edge, "NEED overview") == "NEED quarters:0,0,9,9"
+    expect play_round("launch", edge, "NEED quarters:0,0,9,9") == "NEED cells:5,5,4,4"
+    expect send("ann", "SURVEYS") == "SURVEYS 1\nedge 9 9 65"
+    expect play_round("launch", edge, "NEED cells:5,5,4,4") == "DONE"
+    expect send("ann", ask).starts_with("OPEN 0,0 ")
+  })
+}
+
 test "the oldest open question steers first" {
   with_server(() => {
     at_bar = ("ASK bar 30 0,20 180,20", "NEED quarters:64,0,64,64")

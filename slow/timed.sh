@@ -9,7 +9,7 @@ trap 'rm -r "$BIN"' EXIT
 stet build -o "$PROGRAM"
 stet build src/launch/main.stet -o "$BIN/launch"
 scripts=$PWD/test
-cd "$BIN"
-"$scripts/beams.py" --timed
-"$scripts/rename.py" --timed
-"$scripts/together.py" --timed
+for script in beams rename together; do
+  mkdir "$BIN/$script"
+  (cd "$BIN/$script" && "$scripts/$script.py" --timed)
+done

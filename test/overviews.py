@@ -4,13 +4,13 @@
 import os, subprocess
 from beams import ENDS, STRAIGHT
 from largest import PORT, SIDE, Staff, as_text
-from together import lock_grid
+from grids import rippled_lock
 from unfinished import Launch
 
 
 def main():
     with open("lock", "w") as file:
-        file.write(as_text(lock_grid()))
+        file.write(as_text(rippled_lock()))
 
     command = [os.environ["PROGRAM"], "--listen", f"127.0.0.1:{PORT}"]
     server = subprocess.Popen(command, stdout=subprocess.PIPE)

@@ -4,7 +4,7 @@
 import os, socket, subprocess, time
 from beams import ENDS
 from largest import PORT, Staff, as_text
-from together import lock_grid
+from grids import rippled_lock
 
 
 class Launch:
@@ -46,7 +46,7 @@ class Launch:
 
 def main():
     with open("lock", "w") as file:
-        file.write(as_text(lock_grid()))
+        file.write(as_text(rippled_lock()))
 
     command = [os.environ["PROGRAM"], "--listen", f"127.0.0.1:{PORT}"]
     server = subprocess.Popen(command, stdout=subprocess.PIPE)

@@ -82,3 +82,80 @@ def launch_command(name, path, port=PORT):
 
 def upload_whole(name, path):
     subprocess.run(launch_command(name, path), check=True)
+
+
+class Relay:
+    """Runs the built launch, and passes its lines to the server a round at a time.
+
+    It starts with the survey announced. `said` is the server's latest line, apart from REFUSED."""
+
+    def __init__(self, name, path):
+        with socket.create_server(("127.0.0.1", 0)) as listener:
+            listener.settimeout(PATIENCE)
+            command = launch_command(name, path, listener.getsockname()[1])
+            self.process = subprocess.Popen(command, stderr=subprocess.DEVNULL)
+            self.launch = listener.accept()[0].makefile("rwb")
+
+        self.server = connect("rwb")
+        self.bytes_sent, self.refusals = 0, []
+        self.tell_server(self.hear_launch() + self.hear_launch())
+        assert self.hear_server() == "OK"
+        self.listen()
+
+    def hear_launch(self):
+        return self.launch.readline().decode()
+
+    def hear_server(self):
+        return self.server.readline().decode().rstrip("\n")
+
+    def tell_launch(self, line):
+        self.launch.write(f"{line}\n".encode())
+        self.launch.flush()
+
+    def tell_server(self, lines):
+        self.bytes_sent += self.server.write(lines.encode())
+        self.server.flush()
+
+    def listen(self):
+        while (line := self.hear_server()).startswith("REFUSED "):
+            self.refusals.append(line)
+            self.tell_launch(line)
+
+        self.said = line
+
+    def has_requests(self):
+        return self.said.startswith("NEED ")
+
+    def send_round(self, alter=lambda request, piece: piece):
+        """`alter` returns what to send in place of the launch's piece."""
+        self.tell_launch(self.said)
+        requests = self.said.split()[1:]
+        self.tell_server("".join(alter(request, self.hear_launch()) for request in requests))
+
+    def play_round(self, **options):
+        self.send_round(**options)
+        self.listen()
+
+    def finish(self):
+        """Passes on the server's last line, and returns the launch's exit code."""
+        self.tell_launch(self.said)
+        return self.process.wait()
+
+    def disconnect(self):
+        self.server.close()
+        self.launch.close()
+        self.process.wait()
+
+
+def upload_while_asking(name, path, question):
+    """Returns the first answer that settles the question, and the bytes sent by then and in all."""
+    relay, staff = Relay(name, path), Staff()
+    answer, sent_by_answer = "UNDECIDED", None
+    while relay.has_requests():
+        if answer == "UNDECIDED":
+            answer, sent_by_answer = staff.send(f"ASK {name} {question}"), relay.bytes_sent
+        relay.play_round()
+
+    assert relay.said == "DONE" and not relay.refusals, relay.said
+    assert relay.finish() == 0
+    return answer, sent_by_answer, relay.bytes_sent

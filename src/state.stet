@@ -9,10 +9,9 @@ import ./patch as patches { Contradiction, Patch }
 import ./rejection { Rejection }
 import ./summary as summaries { Depth, Sounding, Summary }
 
-part honest, valid, proofs/count, proofs/state
+part questions, renaming, honest, valid, proofs/count, proofs/renaming, proofs/state
 
 const max_surveys = 32
-const max_open_questions = 64  // for each survey
 
 pub type Name = Text where 1 <= it.size <= 64 and it.bytes.all(byte => is_name_byte(byte))
 
@@ -156,139 +155,6 @@ pub fn State.drop(edit self, name: Name) {
   if not @surveys.has(name) { fail Rejection.missing }
   @surveys.remove(name)
   _ = @patches.remove_range(:under(name))
-}
-
-// Moves a finished survey and all of its patches to a name that's free.
-pub fn State.rename(edit self, from: Name, to: Name) {
-  claim if (old self).is_valid() { @is_valid() and @only_refines(old self) } by {
-    if succeeds and (old self).is_valid() { moving_keeps_state_valid(old self, self, from, to) }
-  }
-
-  claim if not (old @surveys).has(from) {
-    fails Rejection.missing
-  } else if (old @surveys).has(to) {
-    fails Rejection.exists
-  } else if (old @surveys).row(from)?.is_complete() == false {
-    fails Rejection.incomplete
-  } else {
-    succeeds
-  }
-
-  claim if fails { identical(self, old self) }
-  claim if succeeds and (old self).is_valid() { @has_moved(old self, from, to) }
-
-  // Every unfinished upload is left under the name that its launch knows, just as it was.
-  claim every name: Name {
-    if (old @surveys).row(name) is some(survey) and not survey.is_complete() {
-      @surveys.row(name) == survey and every key: PatchKey {
-        key.0 != name or @patches.row(key) == (old @patches).row(key)
-      }
-    }
-  }
-
-  survey = @survey(from)
-  if @surveys.has(to) { fail Rejection.exists }
-  if not survey.is_complete() { fail Rejection.incomplete }
-  keys = @patches.keys_in(:under(from))
-  for done, key in keys {
-    invariant every other: PatchKey {
-      @patches.row(other)
-        == if keys[..done].has(other) {
-          none
-        } else if other.0 == to and keys[..done].has((from, other.1, other.2)) {
-          (old @patches).row((from, other.1, other.2))
-        } else {
-          (old @patches).row(other)
-        }
-    }
-
-    patch = @patches.get(key) else panic("the key was just listed")
-    @patches.remove(key)
-    @patches.put((to, key.1, key.2), patch)
-  }
-
-  @surveys.remove(from)
-  @surveys.insert(to, survey)
-  prove if (old self).is_valid() { @has_moved(old self, from, to) }
-}
-
-// Returns whether all that `from` had is now under `to`, and nothing else has changed.
-spec fn State.has_moved(self, before: State, from: Name, to: Name) -> Bool {
-  (every name: Name {
-    @surveys.row(name)
-      == if name == from {
-        none
-      } else {
-        before.surveys.row(if name == to { from } else { name })
-      }
-  })
-    and every key: PatchKey {
-      @patches.row(key)
-        == if key.0 == from {
-          none
-        } else {
-          before.patches.row(if key.0 == to { (from, key.1, key.2) } else { key })
-        }
-    }
-}
-
-// Each grid and answer is worked out from a snapshot alone, so a rename changes none of them.
-pub proof fn moving_keeps_snapshots(before: State, after: State, from: Name, to: Name, name: Name) {
-  require before.is_valid(), after.is_valid(), after.has_moved(before, from, to)
-  require before.surveys.has(from), not before.surveys.has(to)
-
-  spec new_name = if name == from { to } else { name }
-  claim if before.snapshot(name) returns earlier {
-    after.snapshot(new_name) returns later and later == earlier
-  }
-
-  if before.snapshot(name) returns (_, earlier) and after.snapshot(new_name) returns (_, later) {
-    prove every key: PatchKey {
-      if key.0 == from {
-        after.patches.row((to, key.1, key.2)) == before.patches.row(key)
-      }
-    }
-
-    prove every patch in earlier { later.has(patch) }
-    prove every patch in later { earlier.has(patch) }
-    same_members_sorted(earlier, later, (a, b) => comes_before(a, b))
-  }
-}
-
-// ## Questions
-
-// Saves an undecided question, so that the upload works on it even after its asker has left.
-pub fn State.remember(edit self, header: Header, question: Question) {
-  claim if (old self).is_valid() { @is_valid() and @only_refines(old self) }
-  claim identical(@patches, old @patches)
-  claim if succeeds {
-    @surveys.row(header.name) is some(survey)
-      and survey.has_header(header)
-      and survey.questions.has(question)
-  }
-
-  survey = @survey_of(header)
-  if not question.fits(survey.grid) { fail Rejection.outside }
-  if survey.questions.has(question) { return }
-  if survey.questions.size >= max_open_questions { fail Rejection.full }
-  @surveys.put(header.name, Survey { ..survey, questions: survey.questions + [question] })
-}
-
-// Forgets a question that's settled in `seen`, unless a dispute may since have reopened it, or
-// another survey has taken the name.
-pub fn State.forget(edit self, header: Header, question: Question, seen: Survey) {
-  claim if (old self).is_valid() { @is_valid() and @only_refines(old self) }
-  claim identical(@patches, old @patches)
-  claim if succeeds and (old @surveys).row(header.name) == seen {
-    @surveys.row(header.name)?.questions.has(question) == false
-  }
-
-  survey = @survey_of(header)
-  if survey.serial != seen.serial or survey.disputes != seen.disputes { return }
-  @surveys.put(header.name, Survey {
-    ..survey,
-    questions: survey.questions.filter(other => other != question),
-  })
 }
 
 // ## Uploads

@@ -94,23 +94,6 @@ proof fn storing_only_refines(
   claim after.only_refines(before)
 }
 
-proof fn moving_keeps_state_valid(before: State, after: State, from: Name, to: Name) {
-  require before.is_valid(), after.has_moved(before, from, to)
-  require before.surveys.has(from), not before.surveys.has(to)
-  claim after.is_valid() and after.only_refines(before)
-
-  prove every key: PatchKey {
-    if key.0 == from {
-      after.patches.row((to, key.1, key.2)) == before.patches.row(key)
-    }
-  }
-
-  prove after.patches_cover_grids()
-  prove every cell: Cell {
-    after.has_arrived(to, cell) == before.has_arrived(from, cell)
-  }
-}
-
 proof fn true_piece_passes(seabed: Seabed, state: State, header: Header, piece: Piece) {
   require state.is_true_of(seabed, header.name), header.is_true_of(seabed)
   require piece.is_true_of(seabed, header.grid)

@@ -1,10 +1,161 @@
-// Checks each piece that a launch sends, and stores it or disputes its square.
+// Takes in a launch's pieces. `State.judge` says what each kind is compared with and when it's
+// kept, and `State.receive` carries that out, and claims what follows from it.
 part of state
 
-// Returns the squares that are refused. That isn't a failure, since the disputes are saved.
+// ## Judging a piece
 //
-// A launch that reconnects may briefly have two connections, which both get the same requests. So
-// a piece that's no longer needed is only checked.
+// A piece is kept if it's the next thing that its square needs, and agrees with its summary. But a
+// launch that reconnects may briefly have two connections, which both get the same requests. So a
+// piece may come late, when its square has been split or filled, or its survey has been dropped and
+// announced again. That piece is never kept, but is still compared with what's stored.
+
+type Ruling =
+  | keep(List<Patch>)     // These take the place of what was known about the piece's square.
+  | skip                  // The piece contradicts nothing, but isn't needed.
+  | refuse(List<Square>)  // The piece contradicts what was said of these squares.
+
+fn State.judge(self, header: Header, piece: Piece) -> Ruling {
+  survey = @survey_of(header)
+  match piece {
+    :overview(parts) => @judge_overview(header.name, survey, parts)
+    :quarters(square, parts) => @judge_quarters(header.name, square, parts)
+    :cells(square, cells) => @judge_cells(header.name, square, cells)
+  }
+}
+
+// Every overview has to add up to the grid's checksum. The first is kept, and a later one is
+// compared with it square by square.
+fn State.judge_overview(self, name: Name, survey: Survey, parts: [Summary]) -> Ruling {
+  large = patches.of_overview(survey.grid, survey.checksum, parts) catch _ {
+    fail Rejection.contradiction
+  }
+
+  if survey.pieces == 0 { return :keep(large) }
+  squares = @misfits(name, survey.grid.large_squares(), parts)
+  if squares.is_empty() { :skip } else { :refuse(squares) }
+}
+
+// Quarters have to add up to their square's summary, if it ever had one. Late ones also have to fit
+// what's stored about each quarter.
+fn State.judge_quarters(self, name: Name, square: Square, parts: [Summary]) -> Ruling {
+  if @patch(name, square) is some(patch) {
+    quarters = patch.split(parts) catch _ { return :refuse([square]) }
+
+    // Only its cells can clear a disputed square, since its quarters could repeat the mistake.
+    return if patch.detail is :summarized { :keep(quarters) } else { :skip }
+  }
+
+  if @patch_or_joined(name, square) is some(joined) {
+    _ = joined.split(parts) catch _ { return :refuse([square]) }
+  }
+
+  agrees =
+    parts.size == square.quarters().size and @misfits(name, square.quarters(), parts).is_empty()
+  if agrees { :skip } else { :refuse([square]) }
+}
+
+// Cells have to add up to their square's summary. Late ones have to fit what's stored about their
+// square, and add up to each summary inside it.
+fn State.judge_cells(self, name: Name, square: Square, cells: List<Sounding>) -> Ruling {
+  if @patch(name, square) is some(patch) {
+    filled = patch.filled_with(cells) catch _ { return :refuse([square]) }
+    return if patch.is_filled() { :skip } else { :keep([filled]) }
+  }
+
+  agrees = cells.size == square.area()
+    and @fits(name, square, summaries.of_cells(square, cells))
+    and @add_up_inside(name, square, cells)
+  if agrees { :skip } else { :refuse([square]) }
+}
+
+// ## Comparing a late piece with what's stored
+
+// A new summary has to equal the one that its square had. If the square never had one, the summary
+// has to stay within that of the square around it.
+fn State.fits(self, name: Name, square: Square, summary: Summary) -> Bool {
+  claim every seabed: Seabed {
+    if @is_true_of(seabed, name) and original.is_summary_of(seabed, square, summary) { result }
+  } by {
+    true_summary_fits(seabed, self, name, square, summary)
+  }
+
+  claim if @patch_or_joined(name, square) is some(patch) { result == (patch.summary == summary) }
+
+  if @patch_or_joined(name, square) is some(patch) { return patch.summary == summary }
+  @patches_of(name).all(patch => {
+    not patch.square.contains(square) or patch.summary.has_room_for(summary)
+  })
+}
+
+// Returns the squares whose new summaries don't fit.
+fn State.misfits(self, name: Name, squares: [Square], parts: [Summary]) -> List<Square> {
+  proved require parts.size == squares.size and are_apart(squares)
+  claim every i, square in squares {
+    if @patch_or_joined(name, square) is some(patch) {
+      result.has(square) == (patch.summary != parts[i])
+    }
+  }
+
+  claim every seabed: Seabed {
+    if @is_true_of(seabed, name) and original.are_summaries_of(seabed, squares, parts) {
+      result.is_empty()
+    }
+  }
+
+  var found = List<Square>()
+  for i, square in squares {
+    invariant every other in found { squares[..i].has(other) }
+
+    if not @fits(name, square, parts[i]) { found.push(square) }
+  }
+
+  found
+}
+
+// Returns whether a square's cells add up to the summary of each patch inside it.
+fn State.add_up_inside(self, name: Name, square: Square, cells: List<Sounding>) -> Bool {
+  require cells.size == square.area()
+  claim every seabed: Seabed {
+    if @is_true_of(seabed, name) and cells == original.soundings_in(seabed, square) { result }
+  } by {
+    true_cells_add_up_inside(seabed, self, name, square, cells)
+  }
+
+  @patches_of(name).all(patch => {
+    not square.contains(patch.square)
+      or patch.summary == summaries.of_part(square, cells, patch.square)
+  })
+}
+
+// If the square has been split, its quarters still add up to the summary that it had. Returns none
+// if it was never summarized, as when its survey has been dropped and announced again.
+fn State.patch_or_joined(self, name: Name, square: Square) -> Patch? {
+  claim if result is some(patch) { patch.square == square }
+  claim if @patch(name, square) is some(patch) { result == patch }
+  claim every seabed: Seabed {
+    if @is_true_of(seabed, name) and result is some(patch) { patch.is_true_of(seabed) }
+  }
+
+  decreases square.width + square.height
+
+  if @patch(name, square) is some(patch) { return patch }
+  if square.width == 1 and square.height == 1 { return none }
+  quarters = square.quarters()
+  var parts = List<Summary>()
+  for done, quarter in quarters {
+    invariant every seabed: Seabed {
+      if @is_true_of(seabed, name) { original.are_summaries_of(seabed, quarters[..done], parts) }
+    }
+
+    parts.push((try @patch_or_joined(name, quarter)).summary)
+  }
+
+  Patch.joined(square, parts)
+}
+
+// ## Carrying out a ruling
+
+// Returns the squares that are refused. That isn't a failure, since the disputes are saved.
 pub fn State.receive(edit self, header: Header, piece: Piece) -> List<Square> {
   claim if (old self).is_valid() { @is_valid() and @only_refines(old self) }
   claim if fails { identical(self, old self) }
@@ -24,7 +175,7 @@ pub fn State.receive(edit self, header: Header, piece: Piece) -> List<Square> {
   // Quarters or cells are refused if they contradict their square's summary, and while that square
   // is one patch, for no other reason.
   claim if succeeds and piece is :quarters(square, _) | :cells(square, _) {
-    if (old self).is_contradicted_by(header.name, piece) {
+    if (old self).fails_own_summary(header.name, piece) {
       result == [square]
     } else {
       result.is_empty() or (result == [square] and (old self).patch(header.name, square) is none)
@@ -99,112 +250,21 @@ pub fn State.receive(edit self, header: Header, piece: Piece) -> List<Square> {
     true_piece_passes(seabed, old self, header, piece)
   }
 
-  survey = @survey_of(header)
-  if piece is :quarters(square, _) | :cells(square, _)
-      and @patch(header.name, square) is none
-      and @contradicts_other_squares(header.name, piece) {
-    return @refuse(header.name, [square])
-  }
-
-  match piece {
-    :overview(parts) => {
-      large = patches.of_overview(survey.grid, survey.checksum, parts) catch _ {
-        fail Rejection.contradiction
-      }
-
-      if survey.pieces > 0 {
-        return @refuse(header.name, @contradicted(header.name, survey.grid.large_squares(), parts))
-      }
-
-      @accept(header.name, proof_only(survey.grid.whole()), large)
+  match @judge(header, piece) {
+    :keep(finer) => {
+      @keep(header.name, proof_only(piece.place_in(header.grid)), finer)
+      []
     }
-    :quarters(square, parts) => {
-      patch = @patch_or_joined(header.name, square) else return []
-      quarters = patch.split(parts) catch _ { return @refuse(header.name, [square]) }
-
-      // Only its cells can clear a disputed square, since its quarters could repeat the mistake.
-      if @patch(header.name, square)?.detail is some(:summarized) {
-        @accept(header.name, proof_only(square), quarters)
-      }
+    :skip => []
+    :refuse(squares) => {
+      @dispute(header.name, squares)
+      squares
     }
-    :cells(square, cells) => {
-      patch = @patch_or_joined(header.name, square) else return []
-      filled = patch.filled_with(cells) catch _ { return @refuse(header.name, [square]) }
-      if @patch(header.name, square)?.is_filled() == false {
-        @accept(header.name, proof_only(square), [filled])
-      }
-    }
-  }
-
-  []
-}
-
-// Returns the squares whose new summaries contradict earlier ones.
-fn State.contradicted(self, name: Name, squares: [Square], parts: [Summary]) -> List<Square> {
-  proved require parts.size == squares.size and are_apart(squares)
-  claim every i, square in squares {
-    if @patch_or_joined(name, square) is some(patch) {
-      result.has(square) == (patch.summary != parts[i])
-    }
-  }
-
-  claim every seabed: Seabed {
-    if @is_true_of(seabed, name) and original.are_summaries_of(seabed, squares, parts) {
-      result.is_empty()
-    }
-  }
-
-  var found = List<Square>()
-  for i, square in squares {
-    invariant every other in found { squares[..i].has(other) }
-
-    if @contradicts(name, square, parts[i]) { found.push(square) }
-  }
-
-  found
-}
-
-// A square that was never summarized has to fit the summary of the one around it.
-fn State.contradicts(self, name: Name, square: Square, summary: Summary) -> Bool {
-  claim every seabed: Seabed {
-    if @is_true_of(seabed, name) and original.is_summary_of(seabed, square, summary) { not result }
-  } by {
-    true_summary_contradicts_nothing(seabed, self, name, square, summary)
-  }
-
-  claim if @patch_or_joined(name, square) is some(patch) { result == (patch.summary != summary) }
-
-  if @patch_or_joined(name, square) is some(patch) { return patch.summary != summary }
-  @patches_of(name).any(patch => {
-    patch.square.contains(square) and not patch.summary.has_room_for(summary)
-  })
-}
-
-// Checks quarters or cells against the summaries inside their square, or the one around it.
-fn State.contradicts_other_squares(self, name: Name, piece: Piece) -> Bool {
-  claim every seabed: Seabed, grid: Grid {
-    if @is_true_of(seabed, name) and piece.is_true_of(seabed, grid) { not result }
-  } by {
-    if piece is :cells(square, cells) {
-      true_cells_contradict_nothing(seabed, self, name, square, cells)
-    }
-  }
-
-  match piece {
-    :quarters(square, parts) if parts.size == square.quarters().size =>
-      not @contradicted(name, square.quarters(), parts).is_empty()
-    :cells(square, cells) if cells.size == square.area() => {
-      if @contradicts(name, square, summaries.of_cells(square, cells)) { return true }
-      @patches_of(name).any(patch => {
-        square.contains(patch.square)
-          and patch.summary != summaries.of_part(square, cells, patch.square)
-      })
-    }
-    else => false
   }
 }
 
-spec fn State.is_contradicted_by(self, name: Name, piece: Piece) -> Bool {
+// Returns whether quarters or cells fail to add up to the summary that their square has, or had.
+spec fn State.fails_own_summary(self, name: Name, piece: Piece) -> Bool {
   match piece {
     :overview(_) => false
     :quarters(square, parts) => @patch_or_joined(name, square)?.matches_quarters(parts) == false
@@ -229,34 +289,15 @@ spec fn State.holds_summaries(self, name: Name, squares: [Square], parts: [Summa
     and every i, square in squares { @patch(name, square)?.summary == parts[i] }
 }
 
-// If the square has been split, its quarters still add up to the summary that it had. Returns none
-// if it was never summarized, as when its survey has been dropped and announced again.
-fn State.patch_or_joined(self, name: Name, square: Square) -> Patch? {
-  claim if result is some(patch) { patch.square == square }
-  claim if @patch(name, square) is some(patch) { result == patch }
-  claim every seabed: Seabed {
-    if @is_true_of(seabed, name) and result is some(patch) { patch.is_true_of(seabed) }
+spec fn Piece.place_in(self, grid: Grid) -> Square {
+  match self {
+    :overview(_) => grid.whole()
+    :quarters(square, _) | :cells(square, _) => square
   }
-
-  decreases square.width + square.height
-
-  if @patch(name, square) is some(patch) { return patch }
-  if square.width == 1 and square.height == 1 { return none }
-  quarters = square.quarters()
-  var parts = List<Summary>()
-  for done, quarter in quarters {
-    invariant every seabed: Seabed {
-      if @is_true_of(seabed, name) { original.are_summaries_of(seabed, quarters[..done], parts) }
-    }
-
-    parts.push((try @patch_or_joined(name, quarter)).summary)
-  }
-
-  Patch.joined(square, parts)
 }
 
 // A square has the same key as its first quarter, so this replaces the patch that was refined.
-fn State.accept(edit self, name: Name, place: ProofOnly<Square>, finer: [Patch]) {
+fn State.keep(edit self, name: Name, place: ProofOnly<Square>, finer: [Patch]) {
   proved require place.is_tiled_by(finer.map(patch => patch.square))
   claim @has_stored(old self, name, finer)
   claim if (old self).is_valid() and (old self).has_place_for(name, place, finer) {
@@ -280,11 +321,10 @@ fn State.accept(edit self, name: Name, place: ProofOnly<Square>, finer: [Patch])
 }
 
 // Disputes every summary that overlaps one of the squares, unless its cells have arrived.
-fn State.refuse(edit self, name: Name, squares: [Square]) -> List<Square> {
-  claim result == squares and @has_only_disputed(old self, name, squares)
+fn State.dispute(edit self, name: Name, squares: [Square]) {
+  claim @has_only_disputed(old self, name, squares)
   claim if (old self).is_valid() { @is_valid() and @only_refines(old self) }
 
-  if squares.is_empty() { return [] }
   var survey = @surveys.get(name) else panic("the caller found the survey")
   keys = @patches.keys_in(:under(name))
   for done, key in keys {
@@ -308,5 +348,4 @@ fn State.refuse(edit self, name: Name, squares: [Square]) -> List<Square> {
   }
 
   @surveys.put(name, survey)
-  squares
 }

@@ -114,7 +114,8 @@ pub fn State.survey_of(self, header: Header) -> Survey {
 
 fn key_of(name: Name, square: Square) -> PatchKey { (name, square.y, square.x) }
 
-// Returns none if the square has been split.
+// Returns the patch for exactly this square. There's none once the square has been split, or while
+// it has no summary of its own.
 fn State.patch(self, name: Name, square: Square) -> Patch? {
   claim (result is not none) == (@patches.row(key_of(name, square))?.square == square)
   claim result is none or result == @patches.row(key_of(name, square))

@@ -97,7 +97,7 @@ proof fn storing_only_refines(
 proof fn true_piece_passes(seabed: Seabed, state: State, header: Header, piece: Piece) {
   require state.is_true_of(seabed, header.name), header.is_true_of(seabed)
   require piece.is_true_of(seabed, header.grid)
-  claim not state.is_contradicted_by(header.name, piece)
+  claim not state.fails_own_summary(header.name, piece)
   claim if piece is :overview(parts) {
     patches.of_overview(header.grid, header.checksum, parts) succeeds
   }
@@ -114,7 +114,7 @@ proof fn true_piece_passes(seabed: Seabed, state: State, header: Header, piece: 
   }
 }
 
-proof fn true_summary_contradicts_nothing(
+proof fn true_summary_fits(
   seabed: Seabed,
   state: State,
   name: Name,
@@ -132,7 +132,7 @@ proof fn true_summary_contradicts_nothing(
   }
 }
 
-proof fn true_cells_contradict_nothing(
+proof fn true_cells_add_up_inside(
   seabed: Seabed,
   state: State,
   name: Name,

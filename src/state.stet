@@ -128,16 +128,27 @@ pub fn State.is_disputed(self, name: Name, square: Square) -> Bool {
   @patch(name, square)?.detail is some(:disputed)
 }
 
+// The patches come in order of their top rows. Their cells are shared, not copied.
 fn State.patches_of(self, name: Name) -> List<Patch> {
   claim @has_just(name, result)
+  claim if @is_valid() {
+    result.strictly_sorted((a, b) => comes_before(a, b))
+      and patches.are_in_order(result)
+      and are_apart(result.map(patch => patch.square))
+  }
 
+  // This takes the keys too, since the proof gets the patches' order from them.
   rows = @patches.all().under(name).to_list()
   found = rows.map(((_, patch)) => patch)
   prove every i, patch in found { rows[i].0.0 == name and @patches.row(rows[i].0) == patch }
+  prove if @is_valid() {
+    every i, patch in found { rows[i].0 == key_of(name, patch.square) }
+  }
+
   found
 }
 
-// Returns a survey and its patches, in order of their top rows. The cells are shared, not copied.
+// Returns all that a grid or an answer is worked out from.
 pub fn State.snapshot(self, name: Name) -> (Survey, List<Patch>) {
   claim succeeds == @surveys.has(name)
   claim if succeeds { @surveys.row(name) == result.0 and @has_just(name, result.1) }
@@ -155,19 +166,7 @@ pub fn State.snapshot(self, name: Name) -> (Survey, List<Patch>) {
     complete_when_all_filled(self, name, result.0)
   }
 
-  survey = @survey(name)
-
-  // This takes the keys too, since the proof gets the patches' order from them.
-  rows = @patches.all().under(name).to_list()
-  found = rows.map(((_, patch)) => patch)
-  prove every i, patch in found { rows[i].0.0 == name and @patches.row(rows[i].0) == patch }
-  prove if @is_valid() {
-    every i, patch in found { rows[i].0 == key_of(name, patch.square) }
-  }
-
-  prove if @is_valid() { patches.are_in_order(found) }
-  prove if @is_valid() { are_apart(found.map(patch => patch.square)) }
-  (survey, found)
+  (@survey(name), @patches_of(name))
 }
 
 spec fn comes_before(a: Patch, b: Patch) -> Bool {

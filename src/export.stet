@@ -1,6 +1,6 @@
 // Puts a finished survey's patches back together.
 import ./grid as grids { Cell, Grid, Offset }
-import ./patch as patching { Patch }
+import ./patch { Patch, are_laid_out, patches_near_row }
 import ./summary { Sounding }
 
 // The patches have to be filled, and in order of their top rows.
@@ -17,7 +17,7 @@ fn gather(grid: Grid, patches: [Patch], y: Offset) -> List<Sounding?> {
     if found is some(sounding) { has_arrived(patches, Cell { x, y }, sounding) }
   }
 
-  claim if patching.are_laid_out(grid, patches) and y < grid.height {
+  claim if are_laid_out(grid, patches) and y < grid.height {
     every found in result { found is not none }
   } by {
     prove every x, found in result { found is not none } by {
@@ -26,7 +26,7 @@ fn gather(grid: Grid, patches: [Patch], y: Offset) -> List<Sounding?> {
   }
 
   var soundings = List.filled<Sounding?>(grid.width, none)
-  near = patching.near_row(patches, y)
+  near = patches_near_row(patches, y)
   for done, patch in near {
     invariant soundings.size == grid.width
     invariant every at, found in soundings {
@@ -70,7 +70,7 @@ spec fn has_arrived(patches: [Patch], cell: Cell, sounding: Sounding) -> Bool {
 
 // Nothing calls this. It shows that every cell of a finished survey is found.
 pub fn nothing_is_missing(grid: Grid, patches: [Patch], y: Offset) -> Bool {
-  proved require patching.are_laid_out(grid, patches) and y < grid.height
+  proved require are_laid_out(grid, patches) and y < grid.height
   proved require every patch in patches { patch.is_filled() }
   claim never panics
   claim result

@@ -49,7 +49,7 @@ pub proof fn answers_are_about_the_original(seabed: Seabed, state: State, name: 
         if patch.square.has(cell) { patch.allows(cell, original.sounding_at(seabed, cell)) }
       }
     } by {
-      patches.true_patch_allows_the_original(seabed, patch)
+      true_patch_allows_the_original(seabed, patch)
     }
   }
 }

@@ -66,8 +66,8 @@ pub spec fn Patch.is_fresh(self) -> Bool {
   @detail is :filled(cells) and every kept in cells.value { kept == sounding }
 }
 
-// `near_row` relies on the size. The store's index relies on the span, and would never have a patch
-// requested without one.
+// `patches_near_row` relies on the size. The store's index relies on the span, and would never have
+// a patch requested without one.
 pub spec fn Patch.is_valid(self) -> Bool {
   @square.width <= large_side
     and @square.height <= large_side
@@ -129,7 +129,7 @@ pub spec fn are_in_order(patches: [Patch]) -> Bool {
 }
 
 // Narrows patches, in order of their top rows, to those that start close enough to reach row y.
-pub inline fn near_row(patches: [Patch], y: Offset) -> [Patch] {
+pub inline fn patches_near_row(patches: [Patch], y: Offset) -> [Patch] {
   claim every patch in result { patches.has(patch) }
   claim if are_in_order(patches) {
     (every patch in result { patch.square.y <= y }) and every patch in patches {
@@ -142,17 +142,18 @@ pub inline fn near_row(patches: [Patch], y: Offset) -> [Patch] {
   patches[first..end]
 }
 
-pub fn covering(patches: [Patch], cell: Cell) -> Patch? {
+pub fn patch_covering(patches: [Patch], cell: Cell) -> Patch? {
   claim if result is some(patch) { patches.has(patch) and patch.square.has(cell) }
   claim every grid: Grid {
     if are_laid_out(grid, patches) and grid.has(cell) { result is not none }
   }
 
-  near_row(patches, cell.y).first_where(patch => patch.square.has(cell))
+  patches_near_row(patches, cell.y).first_where(patch => patch.square.has(cell))
 }
 
 // Returns a patch for each of a grid's large squares.
-pub fn of_overview(grid: Grid, checksum: u64, parts: [Summary]) -> List<Patch> fails Contradiction {
+pub fn patches_of_overview(grid: Grid, checksum: u64, parts: [Summary]) -> List<Patch>
+    fails Contradiction {
   claim succeeds
     == (summaries.of_parts(parts).checksum == checksum
       and are_plausible(grid.large_squares(), parts))

@@ -47,8 +47,8 @@ test "a flat square is filled from its summary, if its checksum agrees" {
 test "an overview has to add up to the grid's checksum" {
   grid = Grid { width: 4, height: 1 }
   whole = summaries.of_cells(grid.large_squares()[0], originals)
-  expect of_overview(grid, whole.checksum, [whole]).size == 1
-  expect of_overview(grid, whole.checksum +% 1, [whole]) fails Contradiction {}
+  expect patches_of_overview(grid, whole.checksum, [whole]).size == 1
+  expect patches_of_overview(grid, whole.checksum +% 1, [whole]) fails Contradiction {}
 }
 
 // Returns every way to fill this many cells with gaps and two depths.

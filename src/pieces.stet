@@ -26,7 +26,7 @@ fn State.judge(self, header: Header, piece: Piece) -> Ruling {
 // Every overview has to add up to the grid's checksum. The first is kept, and a later one is
 // compared with it square by square.
 fn State.judge_overview(self, name: Name, survey: Survey, parts: [Summary]) -> Ruling {
-  large = patches.of_overview(survey.grid, survey.checksum, parts) catch _ {
+  large = patches_of_overview(survey.grid, survey.checksum, parts) catch _ {
     fail Rejection.contradiction
   }
 
@@ -169,7 +169,7 @@ pub fn State.receive(edit self, header: Header, piece: Piece) -> List<Square> {
 
   claim if succeeds and piece is :overview(parts) {
     summaries.of_parts(parts).checksum == header.checksum
-      and patches.are_plausible(header.grid.large_squares(), parts)
+      and are_plausible(header.grid.large_squares(), parts)
   }
 
   // Quarters or cells are refused if they contradict their square's summary, and while that square

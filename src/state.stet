@@ -6,7 +6,10 @@ import ./answer { Question }
 import ./export
 import ./grid { Cell, Grid, Square, are_apart }
 import ./original { Seabed }
-import ./patch as patches { Contradiction, Patch }
+import ./patch {
+  Patch, are_in_order, are_laid_out, are_plausible, patches_of_overview, true_cells_are_accepted,
+  true_overview_is_accepted, true_patch_allows_the_original, true_quarters_are_accepted,
+}
 import ./rejection { Rejection }
 import ./summary as summaries { Depth, Sounding, Summary }
 
@@ -133,7 +136,7 @@ fn State.patches_of(self, name: Name) -> List<Patch> {
   claim @has_just(name, result)
   claim if @is_valid() {
     result.strictly_sorted((a, b) => comes_before(a, b))
-      and patches.are_in_order(result)
+      and are_in_order(result)
       and are_apart(result.map(patch => patch.square))
   }
 
@@ -153,7 +156,7 @@ pub fn State.snapshot(self, name: Name) -> (Survey, List<Patch>) {
   claim succeeds == @surveys.has(name)
   claim if succeeds { @surveys.row(name) == result.0 and @has_just(name, result.1) }
   claim if succeeds and @is_valid() and result.0.pieces > 0 {
-    patches.are_laid_out(result.0.grid, result.1)
+    are_laid_out(result.0.grid, result.1)
   }
 
   claim if succeeds and @is_valid() { result.1.strictly_sorted((a, b) => comes_before(a, b)) }

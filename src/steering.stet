@@ -2,7 +2,7 @@
 import ./answer { Question }
 import ./chart { Chart }
 import ./grid { Cell, Grid, Square }
-import ./patch as patching { Patch }
+import ./patch { Patch, patch_covering }
 import ./search
 import ./ship { Beam }
 import ./state { Request }
@@ -63,7 +63,7 @@ fn rule_out_undecided(
   var found = List<Patch>()
   ship.sweep(beam, route, cell => {
     if chart.at(cell) is not :undecided { return }
-    patch = patching.covering(patches, cell) else panic("the patches cover the grid")
+    patch = patch_covering(patches, cell) else panic("the patches cover the grid")
     chart.rule_out(patch.square)
     found.push(patch)
   })

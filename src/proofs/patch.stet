@@ -19,7 +19,7 @@ pub proof fn true_overview_is_accepted(
 ) {
   require checksum == original.total_in(seabed, grid.whole()).floor_mod(1 << 64)
   require are_summaries_of(seabed, grid.large_squares(), parts)
-  claim of_overview(grid, checksum, parts) succeeds
+  claim patches_of_overview(grid, checksum, parts) succeeds
 
   original.parts_add_up(seabed, grid.whole(), grid.large_squares(), parts)
   true_summaries_are_plausible(seabed, grid.large_squares(), parts)

@@ -99,17 +99,16 @@ proof fn true_piece_passes(seabed: Seabed, state: State, header: Header, piece: 
   require piece.is_true_of(seabed, header.grid)
   claim not state.fails_own_summary(header.name, piece)
   claim if piece is :overview(parts) {
-    patches.of_overview(header.grid, header.checksum, parts) succeeds
+    patches_of_overview(header.grid, header.checksum, parts) succeeds
   }
 
   match piece {
-    :overview(parts) =>
-      patches.true_overview_is_accepted(seabed, header.grid, header.checksum, parts)
+    :overview(parts) => true_overview_is_accepted(seabed, header.grid, header.checksum, parts)
     :quarters(square, parts) => if state.patch_or_joined(header.name, square) is some(patch) {
-      patches.true_quarters_are_accepted(seabed, patch, parts)
+      true_quarters_are_accepted(seabed, patch, parts)
     }
     :cells(square, cells) => if state.patch_or_joined(header.name, square) is some(patch) {
-      patches.true_cells_are_accepted(seabed, patch, cells)
+      true_cells_are_accepted(seabed, patch, cells)
     }
   }
 }

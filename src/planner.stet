@@ -2,7 +2,7 @@
 import server/rules
 import ./answer { Question }
 import ./grid { Square, large_side }
-import ./searches
+import ./workers
 import ./state { database, Header, Request, State, Survey }
 import ./steering
 
@@ -28,7 +28,7 @@ pub fn Planner.next_round(edit self) -> List<Request> {
   before = database.state().survey_of(@header)
   for question in before.questions {
     if @stalled.has(question) { continue }
-    wanted = searches.run<List<Request>?>(:steering, @header, (survey, patches) => {
+    wanted = workers.run<List<Request>?>(:steering, @header, (survey, patches) => {
       if survey.pieces == 0 { return [:overview] }
       steering.requests_for(survey.grid, patches, question, @refused)
     })

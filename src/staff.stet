@@ -7,7 +7,7 @@ import ./answer { Answer, Question }
 import ./export
 import ./protocol { Command }
 import ./rejection { Rejection }
-import ./searches
+import ./workers
 import ./state { database, Header, Name, Survey }
 import ./widest
 
@@ -59,7 +59,7 @@ fn header_of(name: Name) -> Header {
 }
 
 fn find_answer(header: Header, question: Question) -> Answer {
-  searches.run(:answering, header, (survey, patches) => {
+  workers.run(:answering, header, (survey, patches) => {
     if not question.fits(survey.grid) { fail Rejection.outside }
     answer.of(survey.grid, patches, question)
   })
@@ -128,7 +128,7 @@ fn watch(edit connection: listener.Connection, header: Header, question: Questio
 }
 
 fn send_widest(edit connection: listener.Connection, header: Header, question: Question) {
-  found = searches.run(:measuring, header, (survey, patches) => {
+  found = workers.run(:measuring, header, (survey, patches) => {
     if not question.fits(survey.grid) { fail Rejection.outside }
     widest.of(survey.grid, patches, question)
   })

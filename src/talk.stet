@@ -6,7 +6,7 @@ import server/saved_state
 import ./access { Credentials }
 import ./protocol
 import ./rejection { Rejection }
-import ./searches
+import ./workers
 import ./staff
 import ./upload
 
@@ -42,7 +42,7 @@ fn converse(edit connection: listener.Connection, credentials: Credentials) {
   // No reply is held back while a later line is read, saved or searched for.
   claim before listener.Connection.read_line(_, _) { has_flushed_every_reply() }
   claim before saved_state.Database.change(_) { has_flushed_every_reply() }
-  claim before searches.run(_) { has_flushed_every_reply() }
+  claim before workers.run(_) { has_flushed_every_reply() }
 
   connection.mark_idle()
   greeting = connection.read_line(protocol.max_command_size).utf8_lossy()

@@ -329,8 +329,8 @@ pub fn Model.expect_round(self, line: Str) {
 }
 
 fn Model.expect_requests(self, take wanted: List<Known>, requests: Str) {
-  open = @asked.filter(ask => @is_undecided(ask))
-  can_steer = open.any(ask => @has_way_around_refused(ask))
+  undecided = @asked.filter(ask => @is_undecided(ask))
+  can_steer = undecided.any(ask => @has_way_around_refused(ask))
   for request in requests.words() {
     at = wanted.find_where(known => known.area == @area_of(request))
       else panic("{request} isn't needed")
@@ -338,10 +338,10 @@ fn Model.expect_requests(self, take wanted: List<Known>, requests: Str) {
     expect request.starts_with("cells:") or chosen.status is :summarized
 
     // A question that's waiting on a refused square can't steer.
-    if open.is_empty() {
+    if undecided.is_empty() {
       expect wanted.all(other => @shallowest(chosen.area) <= @shallowest(other.area))
     } else if can_steer {
-      expect open.any(ask => @marks(chosen, ask.required).has('?'))
+      expect undecided.any(ask => @marks(chosen, ask.required).has('?'))
     }
   }
 }

@@ -20,8 +20,9 @@ pub fn Planner.new(header: Header) -> Planner { Planner { header } }
 
 pub fn Planner.note_refusal(edit self, square: Square) { @refused.add(square) }
 
-// Works on the oldest open question, and forgets those that are settled. With none, it collects the
-// rest of the grid. Returns no requests once there's nothing left to ask this launch for.
+// Works on the oldest undecided question, and forgets those that are settled. With none, it
+// collects the rest of the grid. Returns no requests once there's nothing left to ask this launch
+// for.
 pub fn Planner.next_round(edit self) -> List<Request> {
   // During any wait, the survey may be dropped and announced again. So each read checks afresh.
   @forget_ended_disputes()

@@ -1,7 +1,7 @@
 // Saves the undecided questions that steer a survey's upload.
 part of state
 
-const max_open_questions = 64  // for each survey
+const max_questions = 64  // for each survey
 
 // Saves an undecided question, so that the upload works on it even after its asker has left.
 pub fn State.remember(edit self, header: Header, question: Question) {
@@ -16,7 +16,7 @@ pub fn State.remember(edit self, header: Header, question: Question) {
   survey = @survey_of(header)
   if not question.fits(survey.grid) { fail Rejection.outside }
   if survey.questions.has(question) { return }
-  if survey.questions.size >= max_open_questions { fail Rejection.full }
+  if survey.questions.size >= max_questions { fail Rejection.full }
   @surveys.put(header.name, Survey { ..survey, questions: survey.questions + [question] })
 }
 

@@ -4,7 +4,7 @@ pub type Rejection =
   | denied         // The token isn't one for that role.
   | busy           // The server can't do it now, so try again later.
   | exists         // A different grid already has that name, or for a rename, any survey does.
-  | full           // There's no room for another survey, or another open question.
+  | full           // There's no room for another survey, or another undecided question.
   | missing        // There's no such survey.
   | contradiction  // The overview doesn't agree with itself, or with the grid's size or checksum.
   | disputed       // The upload can't finish, because some of its pieces were refused.

@@ -65,7 +65,7 @@ fn find_answer(header: Header, question: Question) -> Answer {
   })
 }
 
-fn remember_if_open(header: Header, question: Question, found: Answer) {
+fn remember_if_undecided(header: Header, question: Question, found: Answer) {
   if found is not :undecided(_) { return }
   while not database.state().survey_of(header).questions.has(question) {
     database.change(
@@ -80,8 +80,8 @@ fn remember_if_open(header: Header, question: Question, found: Answer) {
   }
 }
 
-// Returns false if none is settled. The planner stops at the oldest open question, and so leaves
-// any settled ones behind that.
+// Returns false if none is settled. The planner stops at the oldest undecided question, and so
+// leaves any settled ones behind that.
 fn forget_one_settled(header: Header) -> Bool {
   survey = database.state().survey_of(header)
   for question in survey.questions {
@@ -95,7 +95,7 @@ fn forget_one_settled(header: Header) -> Bool {
 
 fn ask(edit connection: listener.Connection, header: Header, question: Question) {
   found = find_answer(header, question)
-  remember_if_open(header, question, found)
+  remember_if_undecided(header, question, found)
   connection.send("{protocol.answer_line(found)}\n")
 }
 
@@ -111,13 +111,13 @@ fn watch(edit connection: listener.Connection, header: Header, question: Questio
 
     // A first UNDECIDED confirms that the question is saved. A later one withdraws an answer, so
     // it mustn't wait for a save, which may be slow or fail.
-    if last_sent.is_empty() { remember_if_open(header, question, found) }
+    if last_sent.is_empty() { remember_if_undecided(header, question, found) }
     line = protocol.answer_line(found)
     if line != last_sent { connection.send("{line}\n") }
     if seen.is_complete() and not news.is_due() { return connection.send("COMPLETE\n") }
     connection.flush()
     last_sent = line
-    remember_if_open(header, question, found)
+    remember_if_undecided(header, question, found)
 
     connection.mark_idle()
     _ = tasks.sleep(watch_interval)

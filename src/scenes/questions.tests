@@ -93,7 +93,7 @@ test "flat quarters are filled in, and only the undecided one's cells are reques
   })
 }
 
-test "the oldest open question steers first" {
+test "the oldest undecided question steers first" {
   with_server(() => {
     at_bar = ("ASK bar 30 0,20 180,20", "NEED quarters:64,0,64,64")
     at_bank = ("ASK bar 30 180,20 240,20", "NEED quarters:192,0,64,64")
@@ -158,7 +158,7 @@ test "a question steers around refused squares, however many there are" {
 
 // ## Room for questions
 
-test "a survey has room for 64 open questions, and a settled one frees its place" {
+test "a survey has room for 64 undecided questions, and a settled one frees its place" {
   with_server(() => {
     need = begin_with_question(slope(), "ASK bar 209 0,0 191,0")
     for y in 1..64 { expect send("ann", "ASK bar 209 0,0 191,{y}") == "UNDECIDED" }
@@ -175,7 +175,7 @@ test "a survey has room for 64 open questions, and a settled one frees its place
   })
 }
 
-test "settled questions leave room, even while an older one is still open" {
+test "settled questions leave room, even while an older one is still undecided" {
   with_server(() => {
     need = begin_with_question(slope(), "ASK bar 209 0,0 191,0")
     for y in 1..64 { expect send("ann", "ASK bar 220 0,0 130,{y}") == "UNDECIDED" }

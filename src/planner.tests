@@ -176,15 +176,16 @@ test "a wide ship's question steers to its whole width, until this launch can't 
   beam = if is_wider { 5 } else { 3 }
   question = Question { required: 5, from: Cell { x: 2, y: 2 }, to: Cell { x: 11, y: 2 }, beam }
   wanted = steering.requests_for(Grid { width: 14, height: 12 }, patches, question, refused)
-  gaps = List.filled_by(13 - beam, y => y).filter(y => not marks[y..y + beam].has(:shoal))
-  expect (wanted is none) == gaps.is_empty()
+  passages = List.filled_by(13 - beam, y => y).filter(y => not marks[y..y + beam].has(:shoal))
+  expect (wanted is none) == passages.is_empty()
 
   requests = wanted else []
   expect requests.all(request => request is :cells(square) and marks[square.y] is :unknown)
   expect Set.of(requests).size == requests.size
 
-  // It steers if this launch could open some gap, and asks for a whole gap's squares at once.
-  usable = gaps.filter(y => not marks[y..y + beam].has(:refused))
+  // It steers if this launch could open some passage, and asks for a whole passage's squares at
+  // once.
+  usable = passages.filter(y => not marks[y..y + beam].has(:refused))
   expect usable.is_empty() or not requests.is_empty()
-  if usable == gaps and not gaps.is_empty() { expect requests.size >= beam }
+  if usable == passages and not passages.is_empty() { expect requests.size >= beam }
 }

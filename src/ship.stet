@@ -59,8 +59,8 @@ pub fn half_widths(beam: Beam) -> List<Int> {
   }
 
   List.filled_by(radius(beam) + 1, rows_away => {
-    gap = max(0, 2 * rows_away - 1)  // in half cells, from the center to that row's nearer edge
-    ((beam * beam - gap * gap - 1).isqrt() + 1) / 2
+    to_edge = max(0, 2 * rows_away - 1)  // in half cells, from the center to that row's nearer edge
+    ((beam * beam - to_edge * to_edge - 1).isqrt() + 1) / 2
   })
 }
 

@@ -10,12 +10,13 @@ import ./seabeds { slope, with_depth }
 
 with scenarios
 
-// Column 7 is a shoal, apart from a gap of three cells.
-fn gut() -> Seabed {
+// Column 7 is a shoal, apart from a passage of three cells.
+fn narrow_passage() -> Seabed {
   Seabed.filled_by(15, 9, (x, y) => if x == 7 and not (3 <= y <= 5) { 20 } else { 100 })
 }
 
-fn gap() -> Seabed {
+// Deep water, with one unsurveyed cell.
+fn one_gap() -> Seabed {
   Seabed.filled_by(9, 9, (x, y) => if (x, y) == (6, 6) { none } else { 100 })
 }
 
@@ -30,9 +31,9 @@ fn toward_rock() -> Text { "OPEN {List.filled_by(53, i => "100,{10 + i}").join("
 
 // ## Asking with a beam
 
-test "a gap of three cells lets beam 3 through, and is a barrier to beam 4" {
+test "a passage of three cells lets beam 3 through, and is a barrier to beam 4" {
   with_server(() => {
-    upload_whole(gut())
+    upload_whole(narrow_passage())
     sign_in_staff("ann")
     for beam in [" 3", " 2", " 1", ""] {
       expect send("ann", "ASK bar 50 3,4 11,4{beam}")
@@ -44,9 +45,9 @@ test "a gap of three cells lets beam 3 through, and is a barrier to beam 4" {
   })
 }
 
-test "a wide ship goes through the middle of a gap, and has to stay in the grid" {
+test "a wide ship goes through the middle of a passage, and has to stay in the grid" {
   with_server(() => {
-    upload_whole(gut())
+    upload_whole(narrow_passage())
     sign_in_staff("ann")
     expect send("ann", "ASK bar 50 3,3 11,3") == "OPEN 3,3 4,3 5,3 6,3 7,3 8,3 9,3 10,3 11,3"
     detour = send("ann", "ASK bar 50 3,3 11,3 3")
@@ -67,7 +68,7 @@ test "a wide ship goes through the middle of a gap, and has to stay in the grid"
 
 test "a beam is one whole number from 1 to 255" {
   with_server(() => {
-    upload_whole(gut())
+    upload_whole(narrow_passage())
     sign_in_staff("ann")
     beam = each("0", "256", "2.5", "-1", "wide", "3 3", "18446744073709551619")
     expect send("ann", "{each("ASK", "WATCH")} bar 50 3,4 11,4 {beam}") == "ERR bad"
@@ -76,7 +77,7 @@ test "a beam is one whole number from 1 to 255" {
 
 test "a ship is round, and is never over an unsurveyed cell" {
   with_server(() => {
-    upload_whole(gap())
+    upload_whole(one_gap())
     sign_in_staff("ann")
     expect send("ann", "ASK bar 50 4,4 4,4 4") == "OPEN 4,4"
     expect send("ann", "ASK bar 50 4,4 4,4 5") == "BARRIER 6,6"
@@ -152,12 +153,12 @@ test "questions that differ only in beam each take one of the 64 places" {
 
 // ## The widest ship
 
-test "the widest ship is the one that fits the gap, or that misses the unsurveyed cell" {
+test "the widest ship is the one that fits the passage, or that misses the unsurveyed cell" {
   with_server(() => {
     (seabed, question, expected) = each(
-      (gut(), "50 3,4 11,4", "WIDEST 3 3"),
-      (gut(), "101 3,4 11,4", "WIDEST 0 0"),
-      (gap(), "50 4,4 4,4", "WIDEST 4 4"),
+      (narrow_passage(), "50 3,4 11,4", "WIDEST 3 3"),
+      (narrow_passage(), "101 3,4 11,4", "WIDEST 0 0"),
+      (one_gap(), "50 4,4 4,4", "WIDEST 4 4"),
     )
     upload_whole(seabed)
     sign_in_staff("ann")

@@ -6,7 +6,7 @@ import ./helpers {
   along_row, announce, begin, begin_with_question, expect_grid, finish, news, play_round, send,
   sign_in_launch, sign_in_staff, with_server,
 }
-import ./seabeds { bar_with_gap, slope, with_depth }
+import ./seabeds { bar_with_passage, slope, with_depth }
 
 with scenarios
 
@@ -59,11 +59,11 @@ test "a question is settled by the squares along the bar, and then the rest is c
       (31, "BARRIER {List.filled_by(64, y => "100,{y}").join(" ")}"),
     )
     ask = "ASK bar {required} 0,20 180,20"
-    var need = begin_with_question(bar_with_gap(), ask), requests = List<Text>()
+    var need = begin_with_question(bar_with_passage(), ask), requests = List<Text>()
     expect need == "NEED quarters:64,0,64,64"
     while send("ann", ask) == "UNDECIDED" {
       for request in need.trim_prefix("NEED ").words() { requests.push(request) }
-      need = play_round("launch", bar_with_gap(), need)
+      need = play_round("launch", bar_with_passage(), need)
     }
 
     expect send("ann", ask) == expected
@@ -72,8 +72,8 @@ test "a question is settled by the squares along the bar, and then the rest is c
       .all(request => request.starts_with("cells:96,") and request.ends_with(",8,8"))
 
     expect need == "NEED cells:192,0,64,64"
-    expect finish("launch", bar_with_gap(), need) == "DONE"
-    expect_grid("ann", bar_with_gap())
+    expect finish("launch", bar_with_passage(), need) == "DONE"
+    expect_grid("ann", bar_with_passage())
   })
 }
 
@@ -98,41 +98,41 @@ test "the oldest undecided question steers first" {
     at_bar = ("ASK bar 30 0,20 180,20", "NEED quarters:64,0,64,64")
     at_bank = ("ASK bar 30 180,20 240,20", "NEED quarters:192,0,64,64")
     ((older, expected), (newer, _)) = each((at_bar, at_bank), (at_bank, at_bar))
-    _ = begin_with_question(bar_with_gap(), older)
+    _ = begin_with_question(bar_with_passage(), older)
     expect send("ann", newer) == "UNDECIDED"
-    expect announce("again", bar_with_gap().header("bar")) == expected
+    expect announce("again", bar_with_passage().header("bar")) == expected
   })
 }
 
 test "a question still steers the upload after a restart" {
   with_server(() => {
-    _ = begin_with_question(bar_with_gap(), "ASK bar 30 0,20 180,20")
+    _ = begin_with_question(bar_with_passage(), "ASK bar 30 0,20 180,20")
     power_loss()
     start([])
-    expect announce("again", bar_with_gap().header("bar")) == "NEED quarters:64,0,64,64"
+    expect announce("again", bar_with_passage().header("bar")) == "NEED quarters:64,0,64,64"
   })
 }
 
 test "refused quarters don't hold up the rest, and only the square's cells can clear it" {
   with_server(() => {
-    need = begin_with_question(bar_with_gap(), "ASK bar 30 0,20 180,20")
-    expect play_round("launch", with_depth(bar_with_gap(), 100, 3, 9), need)
+    need = begin_with_question(bar_with_passage(), "ASK bar 30 0,20 180,20")
+    expect play_round("launch", with_depth(bar_with_passage(), 100, 3, 9), need)
       == "REFUSED 64,0,64,64\nNEED cells:192,0,64,64"
-    expect announce("again", bar_with_gap().header("bar")) == "NEED cells:64,0,64,64"
+    expect announce("again", bar_with_passage().header("bar")) == "NEED cells:64,0,64,64"
   })
 }
 
 test "a question that waited on a refused square steers again once the dispute is gone" {
   with_server(() => {
     ask = "ASK bar 30 0,20 180,20"
-    need = begin_with_question(bar_with_gap(), ask)
-    expect play_round("launch", with_depth(bar_with_gap(), 100, 3, 9), need)
+    need = begin_with_question(bar_with_passage(), ask)
+    expect play_round("launch", with_depth(bar_with_passage(), 100, 3, 9), need)
       == "REFUSED 64,0,64,64\nNEED cells:192,0,64,64"
 
     expect send("ann", "DROP bar") == "OK"
-    _ = begin("other", bar_with_gap())
+    _ = begin("other", bar_with_passage())
     expect send("ann", ask) == "UNDECIDED"
-    expect play_round("launch", bar_with_gap(), "NEED cells:192,0,64,64") == need
+    expect play_round("launch", bar_with_passage(), "NEED cells:192,0,64,64") == need
   })
 }
 

@@ -5,7 +5,7 @@ import ./helpers {
   announce, begin, begin_with_question, expect_grid, finish, news, play_round, resume, send,
   sign_in_launch, sign_in_staff, upload_whole, with_server,
 }
-import ./seabeds { bar_with_gap, december, january, slope, small_bar, with_depth }
+import ./seabeds { bar_with_passage, december, january, slope, small_bar, with_depth }
 
 with scenarios
 
@@ -114,15 +114,15 @@ test "a survey can only be renamed once it's finished, and until then its launch
 
 test "an unfinished survey keeps its name, with its questions and disputes" {
   with_server(() => {
-    need = begin_with_question(bar_with_gap(), "ASK bar 30 0,20 180,20")
-    expect play_round("launch", with_depth(bar_with_gap(), 100, 3, 9), need)
+    need = begin_with_question(bar_with_passage(), "ASK bar 30 0,20 180,20")
+    expect play_round("launch", with_depth(bar_with_passage(), 100, 3, 9), need)
       == "REFUSED 64,0,64,64\nNEED cells:192,0,64,64"
     expect send("ann", "RENAME bar dec") == "ERR incomplete"
 
     // Only the question puts this square first, and only the dispute asks for its cells.
-    expect announce("again", bar_with_gap().header("bar")) == "NEED cells:64,0,64,64"
-    expect finish("again", bar_with_gap(), "NEED cells:64,0,64,64") == "DONE"
-    expect_grid("ann", bar_with_gap())
+    expect announce("again", bar_with_passage().header("bar")) == "NEED cells:64,0,64,64"
+    expect finish("again", bar_with_passage(), "NEED cells:64,0,64,64") == "DONE"
+    expect_grid("ann", bar_with_passage())
   })
 }
 
@@ -166,16 +166,16 @@ test "a launch that missed its DONE before a rename starts a new survey under th
 // after another grid has taken the name.
 test "a question about a survey that's being renamed isn't saved in the one that takes its name" {
   with_server(() => {
-    other = with_depth(bar_with_gap(), 0, 0, 60)
-    expect announce("old", bar_with_gap().header("bar")) == "NEED overview"
-    var need = play_round("old", bar_with_gap(), "NEED overview")
-    while need != "NEED cells:128,0,64,64" { need = play_round("old", bar_with_gap(), need) }
+    other = with_depth(bar_with_passage(), 0, 0, 60)
+    expect announce("old", bar_with_passage().header("bar")) == "NEED overview"
+    var need = play_round("old", bar_with_passage(), "NEED overview")
+    while need != "NEED cells:128,0,64,64" { need = play_round("old", bar_with_passage(), need) }
 
     sign_in_launch("other")
     for name in ["ann", "bo"] { sign_in_staff(name) }
 
     set_disk_fault(:slow(1s))
-    _ = write_bytes("old", "{bar_with_gap().reply(need) else ""}\n", 100ms)
+    _ = write_bytes("old", "{bar_with_passage().reply(need) else ""}\n", 100ms)
     _ = write_bytes("ann", "RENAME bar dec\n", 100ms)
     _ = write_bytes("other", "{other.header("bar")}\n", 100ms)
     _ = write_bytes("bo", "ASK bar 51 130,20 180,20\n", 100ms)

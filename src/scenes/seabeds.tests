@@ -13,9 +13,9 @@ pub fn one_shoal() -> Seabed { Seabed.parse("8 2 9\n") }
 // Three large squares in a row, which get shallower toward the right.
 pub fn slope() -> Seabed { Seabed.filled_by(192, 64, (x, y) => i32(400 - x - y % 2)) }
 
-// Deep water with a bar across it at x = 100, which has a gap at y = 20 that's 30 deep. The
+// Deep water with a bar across it at x = 100, which has a passage at y = 20 that's 30 deep. The
 // shallowest water is an unrelated bank in the top right corner.
-pub fn bar_with_gap() -> Seabed {
+pub fn bar_with_passage() -> Seabed {
   Seabed.filled_by(256, 64, (x, y) => {
     if x > 250 and y < 5 {
       1

@@ -6,19 +6,19 @@ import ./helpers {
   along_row, announce, begin, begin_with_overview, begin_with_question, finish, launch_token, news,
   overview_with_span, play_round, send, sign_in_launch, sign_in_staff, with_server,
 }
-import ./seabeds { bar_with_gap, one_shoal, slope, with_depth }
+import ./seabeds { bar_with_passage, one_shoal, slope, with_depth }
 
 with scenarios
 
 test "a watcher hears of the route early, and then that the grid is complete" {
   with_server(() => {
-    var need = begin_with_question(bar_with_gap(), "WATCH bar 30 0,20 180,20")
+    var need = begin_with_question(bar_with_passage(), "WATCH bar 30 0,20 180,20")
     wait(1h, jumps: 10)  // A slow link doesn't make a watcher idle.
-    need = announce("again", bar_with_gap().header("bar"))
-    while need != "NEED cells:192,0,64,64" { need = play_round("again", bar_with_gap(), need) }
+    need = announce("again", bar_with_passage().header("bar"))
+    while need != "NEED cells:192,0,64,64" { need = play_round("again", bar_with_passage(), need) }
 
     expect news("ann") == "OPEN {along_row(20, 181)}"
-    expect finish("again", bar_with_gap(), need) == "DONE"
+    expect finish("again", bar_with_passage(), need) == "DONE"
     expect news("ann") == "COMPLETE"
     expect send("ann", "WATCH bar 31 100,20 0,0") == "BARRIER 100,20\nCOMPLETE"
   })

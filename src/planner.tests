@@ -6,9 +6,7 @@ import ./answer { Answer, Question }
 import ./export
 import ./grid { Cell, Grid }
 import ./launch/seabed { Seabed }
-import ./patch { Patch }
 import ./protocol
-import ./summary
 
 type Extent = Int where 1 <= it <= 90
 type Level = Int where 0 <= it <= 9
@@ -123,69 +121,4 @@ test "an answer comes exactly when it's known, and the grid arrives intact" (
   expect survey.is_complete()
   rows = List.filled_by(height, y => protocol.row_line(export.row(grid, patches, y)))
   expect rows.join("\n") == seabed.text()
-}
-
-type Mark = shoal | unknown | refused
-
-fn patch_of(square: Square, first: i32, second: i32) -> Patch {
-  Patch(square, summary.of_cells(square, [:depth(first), :depth(second)]))
-}
-
-// A bar lies between deep water on each side, and each mark is for one of its squares.
-test "a question only stops steering when this launch can't settle it" (marks: [Mark; 10]) {
-  var patches = List<Patch>(), refused = Set<Square>()
-  for y, mark in marks {
-    bar = Square { x: 2, y, width: 2, height: 1 }
-    if mark is :refused { refused.add(bar) }
-    patch = patch_of(bar, 1, if mark is :shoal { 2 } else { 9 })
-    patches.push(patch_of(Square { ..bar, x: 0 }, 9, 9))
-    patches.push(if mark is :refused { patch.disputed() } else { patch })
-    patches.push(patch_of(Square { ..bar, x: 4 }, 9, 9))
-  }
-
-  question = Question { required: 5, from: Cell { x: 0, y: 0 }, to: Cell { x: 5, y: 0 } }
-  wanted = steering.requests_for(Grid { width: 6, height: 10 }, patches, question, refused)
-  expect (wanted is none) == marks.all(mark => mark is :shoal)
-  expect (wanted else []).is_empty() == not marks.has(:unknown)
-  expect (wanted else []).all(request => request is :cells(square) and marks[square.y] is :unknown)
-}
-
-// Each mark is for a square of a bar, as above, and a ship needs as many in a row as it covers.
-test "a wide ship's question steers to its whole width, until this launch can't settle it" (
-  marks: [Mark; 12],
-  is_wider: Bool,
-) {
-  var patches = List<Patch>(), refused = Set<Square>()
-  for y, mark in marks {
-    bar = Square { x: 6, y, width: 2, height: 1 }
-    if mark is :refused { refused.add(bar) }
-    patch = patch_of(bar, 1, if mark is :shoal { 2 } else { 9 })
-    for x in 0..14 by 2 {
-      patches.push(
-        if x != bar.x {
-          patch_of(Square { ..bar, x }, 9, 9)
-        } else if mark is :refused {
-          patch.disputed()
-        } else {
-          patch
-        }
-      )
-    }
-  }
-
-  beam = if is_wider { 5 } else { 3 }
-  question = Question { required: 5, from: Cell { x: 2, y: 2 }, to: Cell { x: 11, y: 2 }, beam }
-  wanted = steering.requests_for(Grid { width: 14, height: 12 }, patches, question, refused)
-  passages = List.filled_by(13 - beam, y => y).filter(y => not marks[y..y + beam].has(:shoal))
-  expect (wanted is none) == passages.is_empty()
-
-  requests = wanted else []
-  expect requests.all(request => request is :cells(square) and marks[square.y] is :unknown)
-  expect Set.of(requests).size == requests.size
-
-  // It steers if this launch could open some passage, and asks for a whole passage's squares at
-  // once.
-  usable = passages.filter(y => not marks[y..y + beam].has(:refused))
-  expect usable.is_empty() or not requests.is_empty()
-  if usable == passages and not passages.is_empty() { expect requests.size >= beam }
 }

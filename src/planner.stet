@@ -4,7 +4,7 @@ import ./answer { Question }
 import ./grid { Square, large_side }
 import ./workers
 import ./state { database, Header, Request, State, Survey }
-import ./steering
+import ./steering { Plan }
 
 // A new question has to wait for the round in progress, so rounds are kept short.
 const cells_per_round = large_side * large_side
@@ -29,16 +29,16 @@ pub fn Planner.next_round(edit self) -> List<Request> {
   before = database.state().survey_of(@header)
   for question in before.questions {
     if @stalled.has(question) { continue }
-    wanted = workers.run<List<Request>?>(:steering, @header, (survey, patches) => {
-      if survey.pieces == 0 { return [:overview] }
-      steering.requests_for(survey.grid, patches, question, @refused)
+    plan = workers.run<Plan>(:steering, @header, (survey, patches) => {
+      if survey.pieces == 0 { return :request([:overview]) }
+      steering.plan_for(survey.grid, patches, question, @refused)
     })
 
-    if wanted is some(requests) {
-      if not requests.is_empty() { return requests }
-      @stalled.add(question)
-    } else {
-      database.change(rules.no_caller(), (state, _) => state.forget(@header, question, before))
+    match plan {
+      :request(requests) => return requests
+      :stalled => @stalled.add(question)
+      :settled =>
+        database.change(rules.no_caller(), (state, _) => state.forget(@header, question, before))
     }
   }
 

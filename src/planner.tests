@@ -113,8 +113,11 @@ test "an answer comes exactly when it's known, and the grid arrives intact" (
 
     patches = state.snapshot("bar").1
     model.expect_answer(answer.of(grid, patches, question))
-    requests =
-      steering.requests_for(grid, patches, question, Set()) else to_collect(state, header, Set())
+    requests = match steering.plan_for(grid, patches, question, Set()) {
+      :request(steered) => steered
+      :stalled => panic("no square was refused")
+      :settled => to_collect(state, header, Set())
+    }
   }
 
   (survey, patches) = state.snapshot("bar")

@@ -15,23 +15,21 @@ const max_requests = 32
 // Below this many cells, quarters would save too little to be worth another round.
 const max_area_sent_whole = 64
 
-// Requests the undecided squares under the ship on a few possible routes that share none. Returns
-// none if the question is settled, and no requests if it's only waiting on squares that were
-// refused.
-pub fn requests_for(
-  grid: Grid,
-  patches: [Patch],
-  question: Question,
-  refused: Set<Square>,
-) -> List<Request>? {
+pub type Plan =
+  | request(List<Request>)
+  | stalled  // The question is only waiting on squares that were refused.
+  | settled
+
+// Requests the undecided squares under the ship on a few possible routes that share none.
+pub fn plan_for(grid: Grid, patches: [Patch], question: Question, refused: Set<Square>) -> Plan {
   var chart = Chart.of(grid, patches, question.required), requests = List<Request>()
-  :undecided(first_route) = answer.decide(chart, question) else return none
+  :undecided(first_route) = answer.decide(chart, question) else return :settled
 
   var route = first_route
   for route_number in 1..=routes_per_round {
     for patch in rule_out_undecided(edit chart, patches, question.beam, route) {
       if not refused.has(patch.square) { requests.push(request_for(patch)) }
-      if requests.size == max_requests { return requests }
+      if requests.size == max_requests { return :request(requests) }
     }
 
     if route_number == routes_per_round { break }
@@ -44,10 +42,11 @@ pub fn requests_for(
     route = possible_route(chart, question) else break
   }
 
-  requests
+  if requests.is_empty() { :stalled } else { :request(requests) }
 }
 
 fn possible_route(chart: Chart, question: Question) -> List<Cell>? {
+  // A ship of beam 1 is only over its center, so widening the chart would take time for nothing.
   places = if question.beam == 1 { chart } else { chart.for_ship(question.beam) }
   search.spread(chart.grid, question.from, question.to, cell => places.at(cell)).way_to(question.to)
 }

@@ -8,7 +8,7 @@ fn patch_of(square: Square, first: i32, second: i32) -> Patch {
 
 // Steers a ship across a bar, which has `margin` columns of deep water on each side. Each mark is
 // for the bar's square in one row.
-fn steer_across(marks: [Mark], margin: Int, beam: Beam) -> List<Request>? {
+fn steer_across(marks: [Mark], margin: Int, beam: Beam) -> Plan {
   grid = Grid { width: 2 * margin + 2, height: marks.size }
   var patches = List<Patch>(), refused = Set<Square>()
   for y, mark in marks {
@@ -28,14 +28,20 @@ fn steer_across(marks: [Mark], margin: Int, beam: Beam) -> List<Request>? {
   // The endpoints are in the top corners, as far in as a ship of up to beam 5 needs.
   inset = if beam == 1 { 0 } else { 2 }
   (from, to) = (Cell { x: inset, y: inset }, Cell { x: grid.width - 1 - inset, y: inset })
-  requests_for(grid, patches, Question { required: 5, from, to, beam }, refused)
+  plan_for(grid, patches, Question { required: 5, from, to, beam }, refused)
+}
+
+fn Plan.requests(self) -> List<Request> {
+  :request(requests) = self else return []
+  expect not requests.is_empty()  // The upload would end.
+  requests
 }
 
 test "a question only stops steering when this launch can't settle it" (marks: [Mark; 10]) {
-  wanted = steer_across(marks, 2, 1)
-  expect (wanted is none) == marks.all(mark => mark is :shoal)
-  expect (wanted else []).is_empty() == not marks.has(:unknown)
-  expect (wanted else []).all(request => request is :cells(square) and marks[square.y] is :unknown)
+  plan = steer_across(marks, 2, 1)
+  expect (plan is :settled) == marks.all(mark => mark is :shoal)
+  expect plan.requests().is_empty() == not marks.has(:unknown)
+  expect plan.requests().all(request => request is :cells(square) and marks[square.y] is :unknown)
 }
 
 // A ship needs as many of the bar's squares in a row as it covers.
@@ -44,11 +50,11 @@ test "a wide ship's question steers to its whole width, until this launch can't 
   is_wider: Bool,
 ) {
   beam = if is_wider { 5 } else { 3 }
-  wanted = steer_across(marks, 6, beam)
+  plan = steer_across(marks, 6, beam)
   passages = List.filled_by(13 - beam, y => y).filter(y => not marks[y..y + beam].has(:shoal))
-  expect (wanted is none) == passages.is_empty()
+  expect (plan is :settled) == passages.is_empty()
 
-  requests = wanted else []
+  requests = plan.requests()
   expect requests.all(request => request is :cells(square) and marks[square.y] is :unknown)
   expect Set.of(requests).size == requests.size
 

@@ -21,7 +21,7 @@ pub spec fn State.is_true_of(self, seabed: Seabed, name: Name) -> Bool {
 }
 
 pub proof fn new_survey_is_true(seabed: Seabed, state: State, name: Name) {
-  require state.is_valid(), state.surveys.row(name)?.pieces == 0
+  require state.is_valid(), state.surveys.row(name)?.has_overview() == false
   claim state.is_true_of(seabed, name)
 }
 

@@ -30,7 +30,7 @@ fn State.judge_overview(self, name: Name, survey: Survey, parts: [Summary]) -> R
     fail Rejection.contradiction
   }
 
-  if survey.pieces == 0 { return :keep(large) }
+  if not survey.has_overview() { return :keep(large) }
   squares = @misfits(name, survey.grid.large_squares(), parts)
   if squares.is_empty() { :skip } else { :refuse(squares) }
 }
@@ -183,7 +183,9 @@ pub fn State.receive(edit self, header: Header, piece: Piece) -> List<Square> {
   }
 
   // A later overview is refused in just those squares where it differs from the first.
-  claim if succeeds and piece is :overview(parts) and (old @surveys).row(header.name)?.pieces != 0 {
+  claim if succeeds
+      and piece is :overview(parts)
+      and (old @surveys).row(header.name)?.has_overview() == true {
     every i, square in header.grid.large_squares() {
       if (old self).patch_or_joined(header.name, square) is some(patch) {
         result.has(square) == (patch.summary != parts[i])
@@ -216,7 +218,9 @@ pub fn State.receive(edit self, header: Header, piece: Piece) -> List<Square> {
   }
 
   // So are the summaries that the survey was waiting for.
-  claim if succeeds and piece is :overview(parts) and (old @surveys).row(header.name)?.pieces == 0 {
+  claim if succeeds
+      and piece is :overview(parts)
+      and (old @surveys).row(header.name)?.has_overview() == false {
     result.is_empty() and @holds_summaries(header.name, header.grid.large_squares(), parts)
   }
 

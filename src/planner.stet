@@ -30,7 +30,7 @@ pub fn Planner.next_round(edit self) -> List<Request> {
   for question in before.questions {
     if @stalled.has(question) { continue }
     plan = workers.run<Plan>(:steering, @header, (survey, patches) => {
-      if survey.pieces == 0 { return :request([:overview]) }
+      if not survey.has_overview() { return :request([:overview]) }
       steering.plan_for(survey.grid, patches, question, @refused)
     })
 
@@ -57,7 +57,7 @@ fn Planner.forget_ended_disputes(edit self) {
 
 // Requests the cells of the squares that hold the shallowest soundings.
 fn to_collect(state: State, header: Header, refused: Set<Square>) -> List<Request> {
-  if state.survey_of(header).pieces == 0 { return [:overview] }
+  if not state.survey_of(header).has_overview() { return [:overview] }
   var requests = List<Request>(), cells = 0
   for row in state.patches.all_by(it => it.unfilled).under(header.name) {
     square = row.value().square

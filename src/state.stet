@@ -98,6 +98,8 @@ pub State is saved_state.Stored {
   }
 }
 
+pub fn Survey.has_overview(self) -> Bool { @pieces > 0 }
+
 pub fn Survey.is_complete(self) -> Bool { @filled_cells == @grid.area() }
 
 pub fn Survey.has_header(self, header: Header) -> Bool {
@@ -155,7 +157,7 @@ fn State.patches_of(self, name: Name) -> List<Patch> {
 pub fn State.snapshot(self, name: Name) -> (Survey, List<Patch>) {
   claim succeeds == @surveys.has(name)
   claim if succeeds { @surveys.row(name) == result.0 and @has_just(name, result.1) }
-  claim if succeeds and @is_valid() and result.0.pieces > 0 {
+  claim if succeeds and @is_valid() and result.0.has_overview() {
     are_laid_out(result.0.grid, result.1)
   }
 
@@ -164,7 +166,7 @@ pub fn State.snapshot(self, name: Name) -> (Survey, List<Patch>) {
   // A survey counts as complete exactly when the cells of every patch have arrived.
   claim if succeeds and @is_valid() {
     result.0.is_complete()
-      == (result.0.pieces > 0 and every patch in result.1 { patch.is_filled() })
+      == (result.0.has_overview() and every patch in result.1 { patch.is_filled() })
   } by {
     complete_when_all_filled(self, name, result.0)
   }

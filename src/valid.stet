@@ -18,7 +18,7 @@ spec fn State.patches_are_in_place(self) -> Bool {
       key == key_of(key.0, patch.square)
         and patch.is_valid()
         and @surveys.row(key.0) is some(survey)
-        and survey.pieces > 0
+        and survey.has_overview()
         and survey.grid.whole().contains(patch.square)
     }
   }
@@ -37,7 +37,7 @@ spec fn State.patches_are_apart(self) -> Bool {
 
 spec fn State.patches_cover_grids(self) -> Bool {
   every name: Name, cell: Cell {
-    if @surveys.row(name) is some(survey) and survey.pieces > 0 and survey.grid.has(cell) {
+    if @surveys.row(name) is some(survey) and survey.has_overview() and survey.grid.has(cell) {
       @covers(name, cell)
     }
   }

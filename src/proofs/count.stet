@@ -85,7 +85,7 @@ proof fn storing_adds_to_count(
 proof fn complete_when_all_filled(state: State, name: Name, survey: Survey) {
   require state.is_valid(), state.surveys.row(name) == survey
   claim survey.is_complete()
-    == (survey.pieces > 0 and every key: PatchKey {
+    == (survey.has_overview() and every key: PatchKey {
       if key.0 == name and state.patches.row(key) is some(patch) { patch.is_filled() }
     })
 

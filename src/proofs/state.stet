@@ -6,12 +6,12 @@ spec fn State.has_place_for(self, name: Name, place: Square, finer: [Patch]) -> 
   place.is_tiled_by(finer.map(patch => patch.square))
     and (every patch in finer { patch.is_valid() })
     and @surveys.row(name) is some(survey)
-    and if survey.pieces == 0 {
-      place == survey.grid.whole()
-    } else {
+    and if survey.has_overview() {
       @patches.row(key_of(name, place)) is some(earlier)
         and earlier.square == place
         and every patch in finer { patch.can_follow(earlier) }
+    } else {
+      place == survey.grid.whole()
     }
 }
 

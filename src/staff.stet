@@ -7,9 +7,9 @@ import ./answer { Answer, Question }
 import ./export
 import ./protocol { Command }
 import ./rejection { Rejection }
-import ./workers
 import ./state { database, Header, Name, Survey }
 import ./widest
+import ./workers
 
 // However fast pieces arrive, a watcher searches no more often than this.
 const watch_interval = 250ms

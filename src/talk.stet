@@ -6,9 +6,9 @@ import server/saved_state
 import ./access { Credentials }
 import ./protocol
 import ./rejection { Rejection }
-import ./workers
 import ./staff
 import ./upload
+import ./workers
 
 pub const options: listener.Options = listener.Options {
   idle_timeout: 5m,

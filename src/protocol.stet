@@ -4,6 +4,7 @@ import ./grid { Cell, Grid, Side, Square }
 import ./ship { Beam }
 import ./state { Header, Name, Piece, Request }
 import ./summary { Depth, Sounding, Span, Summary }
+import ./widest { Crossing }
 
 pub const max_command_size = 256
 
@@ -101,7 +102,7 @@ pub type Command =
   | surveys
   | ask(Name, Question)
   | watch(Name, Question)
-  | widest(Name, Question)
+  | widest(Name, Crossing)
   | grid(Name)
   | drop(Name)
   | rename(Name, Name)
@@ -112,7 +113,8 @@ pub fn parse_command(line: Str) -> Command? {
     ["SURVEYS"] => :surveys
     ["ASK", name, ..] => :ask(try Name.of(name), try parse_question(words[2..]))
     ["WATCH", name, ..] => :watch(try Name.of(name), try parse_question(words[2..]))
-    ["WIDEST", name, _, _, _] => :widest(try Name.of(name), try parse_question(words[2..]))
+    ["WIDEST", name, depth, from, to] =>
+      :widest(try Name.of(name), try parse_crossing(depth, from, to))
     ["GRID", name] => :grid(try Name.of(name))
     ["DROP", name] => :drop(try Name.of(name))
     ["RENAME", from, to] => :rename(try Name.of(from), try Name.of(to))
@@ -128,12 +130,11 @@ fn parse_question(words: [Str]) -> Question? {
     else => return none
   }
 
-  Question {
-    required: try parse_depth(depth),
-    from: try parse_cell(from),
-    to: try parse_cell(to),
-    beam,
-  }
+  (try parse_crossing(depth, from, to)).with_beam(beam)
+}
+
+fn parse_crossing(depth: Str, from: Str, to: Str) -> Crossing? {
+  Crossing { required: try parse_depth(depth), from: try parse_cell(from), to: try parse_cell(to) }
 }
 
 fn parse_cell(word: Str) -> Cell? {

@@ -8,7 +8,7 @@ import ./export
 import ./protocol { Command }
 import ./rejection { Rejection }
 import ./state { database, Header, Name, Survey }
-import ./widest
+import ./widest { Crossing }
 import ./workers
 
 // However fast pieces arrive, a watcher searches no more often than this.
@@ -29,7 +29,7 @@ fn run(edit connection: listener.Connection, command: Command) {
     :surveys => list_surveys(edit connection)
     :ask(name, question) => ask(edit connection, header_of(name), question)
     :watch(name, question) => watch(edit connection, header_of(name), question)
-    :widest(name, question) => send_widest(edit connection, header_of(name), question)
+    :widest(name, crossing) => send_widest(edit connection, header_of(name), crossing)
     :grid(name) => send_grid(edit connection, name)
     :drop(name) => {
       database.change(rules.no_caller(), (state, _) => state.drop(name))
@@ -127,10 +127,10 @@ fn watch(edit connection: listener.Connection, header: Header, question: Questio
   }
 }
 
-fn send_widest(edit connection: listener.Connection, header: Header, question: Question) {
+fn send_widest(edit connection: listener.Connection, header: Header, crossing: Crossing) {
   found = workers.run(:measuring, header, (survey, patches) => {
-    if not question.fits(survey.grid) { fail Rejection.outside }
-    widest.of(survey.grid, patches, question)
+    if not crossing.is_in(survey.grid) { fail Rejection.outside }
+    widest.of(survey.grid, patches, crossing)
   })
 
   connection.send("WIDEST {found.proven} {found.possible}\n")

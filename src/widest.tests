@@ -26,7 +26,7 @@ test "the widest beams are those that the model finds by trying them all" (seed:
     y: (rng.below(grid.height) + rng.below(grid.height)) / 2,
   })
 
-  found = of(grid, patches, Question { required: 5, from: ends[0], to: ends[1] })
+  found = of(grid, patches, Crossing { required: 5, from: ends[0], to: ends[1] })
   expect "WIDEST {found.proven} {found.possible}"
     == model.widest_line(picture, (ends[0].x, ends[0].y), (ends[1].x, ends[1].y))
 }

@@ -1,29 +1,18 @@
 import random
-import ./grid { Square }
 import ./model
+import ./pictures { required }
 import ./protocol
 
-// Charts a picture in which `.` is deep, `#` is blocked and `?` is undecided.
 fn chart_of(rows: [Str]) -> Chart {
-  var patches = List<Patch>()
-  for y, row in rows {
-    for x, mark in row.bytes {
-      if mark == '?' { continue }
-      square = Square { x, y, width: 1, height: 1 }
-      patches.push(Patch(square, summary.of_cells(square, [
-        :depth(if mark == '.' { 9 } else { 1 }),
-      ])))
-    }
-  }
-
-  Chart.of(Grid { width: rows[0].size, height: rows.size }, patches, 5)
+  patches = pictures.patches_of(rows.map(row => copy row.bytes))
+  Chart.of(Grid { width: rows[0].size, height: rows.size }, patches, required)
 }
 
 // Asks for a route from the top left to the top right, and draws the answer's cells as `*`.
 fn answer_to(rows: [Str], beam: Beam = 1) -> (Text, List<Text>) {
   from = Cell { x: beam / 2, y: beam / 2 }
   to = Cell { ..from, x: rows[0].size - 1 - beam / 2 }
-  (kind, cells) = match decide(chart_of(rows), Question { required: 5, from, to, beam }) {
+  (kind, cells) = match decide(chart_of(rows), Question { required, from, to, beam }) {
     :open(route) => ("open", route)
     :barrier(wall) => ("barrier", wall)
     :undecided(route) => ("undecided", route)
@@ -59,7 +48,7 @@ test "both ends have to be deep too, even if they're one cell" {
 }
 
 test "the check refuses a route with a jump, a diagonal, a wrong end or a cell off the grid" {
-  question = Question { required: 5, from: Cell { x: 0, y: 0 }, to: Cell { x: 1, y: 1 } }
+  question = Question { required, from: Cell { x: 0, y: 0 }, to: Cell { x: 1, y: 1 } }
   cells = each<List<(Int, Int)>>(
     [],
     [(0, 0), (1, 1)],
@@ -72,7 +61,7 @@ test "the check refuses a route with a jump, a diagonal, a wrong end or a cell o
 }
 
 fn expect_as_in_model(rows: [Text], from: Cell, to: Cell, beam: Beam = 1) {
-  found = decide(chart_of(rows.map(row => row[..])), Question { required: 5, from, to, beam })
+  found = decide(chart_of(rows.map(row => row[..])), Question { required, from, to, beam })
   picture = rows.map(row => copy row.bytes)
   model.expect_answer(picture, (from.x, from.y), (to.x, to.y), beam, protocol.answer_line(found))
 }

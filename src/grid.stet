@@ -123,11 +123,6 @@ pub spec fn Square.cells(self) -> [Cell] {
 // Returns the quarters, row by row. The left and top ones get the odd column and row, so a square
 // that's one cell wide or high has fewer than four.
 pub fn Square.quarters(self) -> List<Square> {
-  // Each of the square's cells is in exactly one quarter, and no other cell is in any.
-  claim every cell: Cell {
-    result.count(quarter => quarter.has(cell)) == if @has(cell) { 1 } else { 0 }
-  }
-
   claim @is_tiled_by(result)
   claim every quarter in result {
     @width + @height == 2 or quarter.width + quarter.height < @width + @height

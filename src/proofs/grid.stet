@@ -14,6 +14,12 @@ pub proof fn overlaps_and_contains_go_by_cells(a: Square, b: Square) {
   prove b.has(first) and b.has(last) and a.contains(b) == (a.has(first) and a.has(last))
 }
 
+// This ties `is_tiled_by` to the cells as well.
+pub proof fn tiles_have_each_cell_once(whole: Square, parts: [Square], cell: Cell) {
+  require whole.is_tiled_by(parts)
+  claim parts.count(part => part.has(cell)) == Int(whole.has(cell))
+}
+
 pub proof fn a_tile_has_the_corner(whole: Square, parts: [Square]) {
   require whole.is_tiled_by(parts)
   claim any part in parts { part.x == whole.x and part.y == whole.y }

@@ -3,6 +3,8 @@ import ./grid as grids { Cell, Grid, Offset }
 import ./patch { Patch, are_laid_out, patches_near_row }
 import ./summary { Sounding }
 
+part proofs/export
+
 // The patches have to be filled, and in order of their top rows.
 pub fn row(grid: Grid, patches: [Patch], y: Offset) -> List<Sounding> {
   claim result.size == grid.width
@@ -66,14 +68,4 @@ spec fn has_arrived(patches: [Patch], cell: Cell, sounding: Sounding) -> Bool {
   any patch in patches {
     patch.square.has(cell) and patch.is_filled() and patch.allows(cell, sounding)
   }
-}
-
-// Nothing calls this. It shows that every cell of a finished survey is found.
-pub fn nothing_is_missing(grid: Grid, patches: [Patch], y: Offset) -> Bool {
-  proved require are_laid_out(grid, patches) and y < grid.height
-  proved require every patch in patches { patch.is_filled() }
-  claim never panics
-  claim result
-
-  gather(grid, patches, y).all(found => found is not none)
 }

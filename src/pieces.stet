@@ -4,10 +4,11 @@ part of state
 
 // ## Judging a piece
 //
-// A piece is kept if it's the next thing that its square needs, and agrees with its summary. But a
+// A piece is kept if its square still needs it, and it agrees with that square's summary. But a
 // launch that reconnects may briefly have two connections, which both get the same requests. So a
-// piece may come late, when its square has been split or filled, or its survey has been dropped and
-// announced again. That piece is never kept, but is still compared with what's stored.
+// piece may come late, when its square is already split or filled. If the survey has been dropped
+// and announced again, its square may have no summary at all. Such a piece is never kept, but is
+// still compared with what's stored.
 
 type Ruling =
   | keep(List<Patch>)     // These take the place of what was known about the piece's square.
@@ -15,6 +16,19 @@ type Ruling =
   | refuse(List<Square>)  // The piece contradicts what was said of these squares.
 
 fn State.judge(self, header: Header, piece: Piece) -> Ruling {
+  claim if succeeds and @is_valid() and result is :keep(finer) {
+    @has_place_for(header.name, piece.place_in(header.grid), finer)
+  }
+
+  claim every seabed: Seabed {
+    if succeeds
+        and @is_true_of(seabed, header.name)
+        and piece.is_true_of(seabed, header.grid)
+        and result is :keep(finer) {
+      every patch in finer { patch.is_true_of(seabed) }
+    }
+  }
+
   survey = @survey_of(header)
   match piece {
     :overview(parts) => @judge_overview(header.name, survey, parts)
@@ -35,8 +49,8 @@ fn State.judge_overview(self, name: Name, survey: Survey, parts: [Summary]) -> R
   if squares.is_empty() { :skip } else { :refuse(squares) }
 }
 
-// Quarters have to add up to their square's summary, if it ever had one. Late ones also have to fit
-// what's stored about each quarter.
+// Quarters have to add up to their square's summary, if it ever had one. If the square isn't one
+// patch, each quarter also has to fit what's stored.
 fn State.judge_quarters(self, name: Name, square: Square, parts: [Summary]) -> Ruling {
   if @patch(name, square) is some(patch) {
     quarters = patch.split(parts) catch _ { return :refuse([square]) }
@@ -54,9 +68,20 @@ fn State.judge_quarters(self, name: Name, square: Square, parts: [Summary]) -> R
   if agrees { :skip } else { :refuse([square]) }
 }
 
-// Cells have to add up to their square's summary. Late ones have to fit what's stored about their
-// square, and add up to each summary inside it.
+// Cells have to add up to their square's summary. If the square isn't one patch, their summary has
+// to fit what's stored, and they have to add up to each patch inside it.
 fn State.judge_cells(self, name: Name, square: Square, cells: List<Sounding>) -> Ruling {
+  claim every seabed: Seabed {
+    if @is_true_of(seabed, name) and cells == original.soundings_in(seabed, square) {
+      result is not :refuse(_)
+    }
+  } by {
+    if @is_true_of(seabed, name) and cells == original.soundings_in(seabed, square) {
+      original.cells_add_up(seabed, square, cells)
+      if @patch(name, square) is some(patch) { true_cells_are_accepted(seabed, patch, cells) }
+    }
+  }
+
   if @patch(name, square) is some(patch) {
     filled = patch.filled_with(cells) catch _ { return :refuse([square]) }
     return if patch.is_filled() { :skip } else { :keep([filled]) }

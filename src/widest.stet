@@ -51,8 +51,12 @@ pub fn of(grid: Grid, patches: [Patch], crossing: Crossing) -> Widest {
     }
   }
 
-  proven =
-    greatest(possible, beam => answer.of(grid, patches, crossing.with_beam(beam)) is :open(_))
+  // Each of these beams fits, but the proof is steadier if that's tested again.
+  proven = greatest(possible, beam => {
+    asked = crossing.with_beam(beam)
+    asked.fits(grid) and answer.of(grid, patches, asked) is :open(_)
+  })
+
   Widest { proven, possible }
 }
 

@@ -139,7 +139,6 @@ proof fn true_cells_add_up_inside(
   cells: List<Sounding>,
 ) {
   require state.is_true_of(seabed, name), cells == original.soundings_in(seabed, square)
-  claim original.is_summary_of(seabed, square, summaries.of_cells(square, cells))
   claim every patch in state.patches_of(name) {
     if square.contains(patch.square) {
       patch.summary == summaries.of_part(square, cells, patch.square)
@@ -152,6 +151,4 @@ proof fn true_cells_add_up_inside(
       summaries.of_part(square, cells, patch.square),
     )
   }
-
-  original.cells_add_up(seabed, square, cells)
 }
